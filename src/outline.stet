@@ -1,0 +1,77 @@
+// The layout of a description: one entry on each line, nested by indentation.
+import ./problem { problem_at }
+
+// A line such as `option --to ADDRESS: Who gets it.`, with the lines that are indented under it.
+pub data Entry {
+  line: Int,
+  keyword: Text,
+  head: Text,  // What's between the keyword and the colon.
+  body: Text,  // What follows the colon.
+  children: List<Entry>,
+}
+
+type Line { number: Int, indent: Size, text: Text }
+
+// Returns the one entry that all the others are nested in.
+pub fn parse(source: [u8]) -> Entry {
+  lines = read_lines(source)
+  if lines.is_empty() { fail problem_at(1, "the description is empty") }
+
+  var next: Size = 0
+  root = read_entry(lines, edit next)
+  if lines.get(next) is some(extra) {
+    fail problem_at(extra.number, "a description has one tool, so indent this under its first line")
+  }
+
+  root
+}
+
+// Drops comments and blank lines, and joins each line that begins with a bar to the one before.
+fn read_lines(source: [u8]) -> List<Line> {
+  var lines = List<Line>(), number = 0
+  for raw in (source.strip_prefix("\u{feff}") else source).split('\n') {
+    number += 1
+    whole = raw.trim_end().utf8() else fail problem_at(number, "this line isn't UTF-8")
+    text = whole.trim_start()
+    if text.is_empty() or text == "#" or text.starts_with("# ") { continue }
+    if whole.chars.any(char => char.is_unsafe_to_print()) {
+      fail problem_at(number, "this line has a tab or another control character")
+    }
+
+    if text.strip_prefix("|") is some(more) {
+      edit previous = lines.last() else fail problem_at(number, "there's no line to continue")
+      previous.text.add(" {more.trim()}")
+    } else {
+      lines.push(Line { number, indent: whole.size - text.size, text })
+    }
+  }
+
+  lines
+}
+
+fn read_entry(lines: [Line], edit next: Size) -> Entry {
+  line = lines[next]
+  next += 1
+
+  first_child = next
+  var children = List<Entry>()
+  while lines.get(next) is some(child) and child.indent > line.indent {
+    if child.indent != lines[first_child].indent {
+      fail problem_at(child.number, "this isn't indented like line {lines[first_child].number}")
+    }
+
+    children.push(read_entry(lines, edit next))
+  }
+
+  // Only a colon that ends a word counts, so that a value such as HOST:PORT can have one.
+  padded = "{line.text} "
+  (before, after) = padded.cut_text(": ")
+  (keyword, head) = before.cut(' ')
+  Entry {
+    line: line.number,
+    keyword,
+    head: (head else "").trim(),
+    body: (after else "").trim(),
+    children,
+  }
+}

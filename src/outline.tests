@@ -1,0 +1,31 @@
+import ./problem { Problem }
+
+test "entries nest by their indentation" {
+  root = parse("a\n  b\n      c\n  d\n")
+  expect root.children.map(child => (child.keyword, child.line)) == [("b", 2), ("d", 4)]
+  expect root.children[0].children[0].keyword == "c"
+}
+
+test "a line is cut at the first colon that ends a word" {
+  entry = parse("option --to HOST:PORT: Note: it's far")
+  expect (entry.keyword, entry.head, entry.body) == ("option", "--to HOST:PORT", "Note: it's far")
+  expect parse("about:").keyword == "about"
+}
+
+test "a bar continues a line, even past a comment" {
+  expect parse("about: one\n# skipped\n\n  | two\n| three").body == "one two three"
+}
+
+test "a file from Windows is read like any other" {
+  expect parse("\u{feff}a: b\r\n  c\r\n") == parse("a: b\n  c\n")
+}
+
+test "a mistake in the layout is refused at its line" {
+  expect parse("# nothing\n") fails Problem { line: 1, .. }
+  expect parse("| more") fails Problem { line: 1, .. }
+  expect parse("a\nb") fails Problem { line: 2, .. }
+  expect parse("a\n    b\n  c") fails Problem { line: 3, .. }
+  expect parse("a\n\tb") fails Problem { line: 2, .. }
+  expect parse("a\n  b: \u{1b}[31m") fails Problem { line: 2, .. }
+  expect parse([97, 10, 32, 255]) fails Problem { line: 2, .. }
+}
