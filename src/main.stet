@@ -2,7 +2,7 @@
 import cli
 import io
 import system
-import ./outline
+import ./description
 import ./problem { Problem }
 
 // Turns one description of a tool into its help screens, reference pages, usage lines and
@@ -14,7 +14,7 @@ Action is cli.Cli
 
 fn run(action: Action) {
   match action {
-    :validate(file) => _ = outline.parse(io.read(file.path()))
+    :validate(file) => _ = description.parse(io.read(file.path()))
   }
 }
 

@@ -1,0 +1,44 @@
+// What a description says about a tool, once inheritance has been worked out.
+
+pub data Command {
+  line: Int,
+  path: List<Text>,  // The words that run it, beginning with the tool's name.
+  is_group: Bool,    // A group only holds subcommands. It can't be run, so it has no options.
+  summary: Text,
+  about: List<Text> = [],
+  options: List<Option> = [],  // Its own come first, and then those that it inherits.
+  arguments: List<Argument> = [],
+  subcommands: List<Command> = [],
+}
+
+pub data Option {
+  line: Int,
+  owner: Text,   // The title of the command that declares it.
+  short: Text?,  // Both names include their dashes.
+  long: Text?,
+  value: Value?,
+  summary: Text,
+  is_required: Bool,
+  is_repeatable: Bool,
+  is_inherited: Bool,
+  is_hidden: Bool,
+}
+
+pub data Argument { line: Int, value: Value, summary: Text, is_required: Bool, is_repeatable: Bool }
+
+// A placeholder such as FILE. If it has no choices, any word will do.
+pub data Value { name: Text, choices: List<Text> }
+
+pub fn Command.title(self) -> Text { @path.join(" ") }
+
+pub fn Command.name(self) -> Str { @path[@path.size - 1] }
+
+pub fn Option.name(self) -> Text { @long else @short else panic("an option has a name") }
+
+// Returns the short name and then the long one, leaving out the one that it may lack.
+pub fn Option.names(self) -> List<Text> {
+  var names = List<Text>()
+  if @short is some(short) { names.push(short) }
+  if @long is some(long) { names.push(long) }
+  names
+}

@@ -1,0 +1,98 @@
+// Reads the entries that declare one option or one argument.
+import ./command { Argument, Option, Value }
+import ./outline { Entry }
+import ./problem { problem_at }
+
+// Reads a line such as `option -t --to ADDRESS required: Who gets it.`
+pub fn parse_option(entry: Entry, owner: Str) -> Option {
+  var option = Option {
+    line: entry.line,
+    owner,
+    short: none,
+    long: none,
+    value: none,
+    summary: entry.body,
+    is_required: false,
+    is_repeatable: false,
+    is_inherited: false,
+    is_hidden: false,
+  }
+
+  for word in entry.head.words() {
+    match word {
+      "required" => option.is_required = true
+      "repeatable" => option.is_repeatable = true
+      "inherited" => option.is_inherited = true
+      "hidden" => option.is_hidden = true
+      _ if is_short_name(word) and option.short is none => option.short = word
+      _ if is_long_name(word) and option.long is none => option.long = word
+      _ if word[0] is 'A'..='Z' and option.value is none =>
+        option.value = parse_value(entry.line, word)
+      else => fail problem_at(
+        entry.line,
+        "didn't expect '{word}': an option has one -x, one --name and one VALUE at most, and may "
+          + "be required, repeatable, inherited or hidden",
+      )
+    }
+  }
+
+  if option.names().is_empty() {
+    fail problem_at(entry.line, "an option needs a -x or a --name")
+  }
+
+  option
+}
+
+// Reads a line such as `argument FILE optional repeatable: What to send.`
+pub fn parse_argument(entry: Entry) -> Argument {
+  words = entry.head.words().list()
+  [first, ..] = words else fail problem_at(entry.line, "an argument needs a name, such as FILE")
+  if words[1..].first_where(word => word != "optional" and word != "repeatable") is some(word) {
+    fail problem_at(entry.line, "didn't expect '{word}': an argument may be optional or repeatable")
+  }
+
+  value = parse_value(entry.line, first)
+  if value.choices.any(choice => choice.starts_with("-")) {
+    fail problem_at(entry.line, "an argument's choice can't begin with a dash")
+  }
+
+  Argument {
+    line: entry.line,
+    value,
+    summary: entry.body,
+    is_required: not words.has("optional"),
+    is_repeatable: words.has("repeatable"),
+  }
+}
+
+// Reads FILE, or MODE=air|sea.
+fn parse_value(line: Int, word: Str) -> Value {
+  (name, listed) = word.cut('=')
+  if not is_placeholder(name) {
+    fail problem_at(line, "'{name}' should be a name in capitals, such as FILE or HOST:PORT")
+  }
+
+  choices = if listed is some(text) { text.split('|').map(choice => Text(choice)) } else { [] }
+  if choices.has("") or Set.of(choices).size < choices.size {
+    fail problem_at(line, "{name} has an empty or repeated choice")
+  }
+
+  Value { name, choices }
+}
+
+// A placeholder has no brackets, bars or dots, which would change the meaning of a usage line.
+fn is_placeholder(word: Str) -> Bool {
+  word.get(0) is some('A'..='Z')
+    and word.bytes.all(byte => byte is 'A'..='Z' | '0'..='9' | '_' | '-' | ':' | '/' | '@' | ',')
+}
+
+fn is_short_name(word: Str) -> Bool { word.size == 2 and word[0] == '-' and is_name(word[1..]) }
+
+fn is_long_name(word: Str) -> Bool { word.strip_prefix("--") is some(name) and is_name(name) }
+
+// A name needs no quoting in a shell, a file's name, a link or a table.
+pub fn is_name(word: Str) -> Bool {
+  word.get(0) is some(first)
+    and (first.is_letter() or first.is_digit())
+    and word.bytes.all(byte => byte.is_letter() or byte.is_digit() or byte is '-' | '_')
+}

@@ -1,0 +1,89 @@
+import ./command { Value }
+
+// Returns the problem with a command that has these lines under it, which begin at line 2.
+fn refusal(lines: [Str]) -> Text {
+  _ = parse("command tool\n  {lines.join("\n  ")}") catch e { return "{e.line}: {e.message}" }
+  "accepted"
+}
+
+fn Command.option_names(self) -> Text { @options.map(option => option.name()).join(" ") }
+
+test "an option's names, value and traits come in any order" {
+  [option] = parse("command t\n option required --via MODE=air|sea -m repeatable: How.").options
+    else panic("expected one option")
+  expect option.names() == ["-m", "--via"]
+  expect option.value == Value { name: "MODE", choices: ["air", "sea"] }
+  expect option.is_required and option.is_repeatable and option.summary == "How."
+  expect not option.is_hidden and not option.is_inherited
+}
+
+test "an inherited option reaches every level below, wherever it's declared" {
+  tool = parse("""
+    command git
+      command remote
+        command add
+        option --name inherited
+      option -v inherited
+      option --version
+    """)
+  expect tool.option_names() == "-v --version"
+  add = tool.subcommands[0].subcommands[0]
+  expect add.title() == "git remote add" and add.option_names() == "--name -v"
+  expect add.options.map(option => option.owner) == ["git remote", "git"]
+}
+
+test "a group's options belong to its commands" {
+  tool = parse("group mkfs.ext4\n  option -v\n  command make")
+  expect tool.option_names() == "" and tool.subcommands[0].option_names() == "-v"
+}
+
+test "a name means one thing" {
+  expect refusal(["option -a --all", "option -a"]) == "3: -a is already declared on line 2"
+  expect refusal(["option --all inherited", "command sub", "  option --all"])
+    == "4: --all is already declared on line 2"
+  expect refusal(["option --all", "command sub", "  option --all"]) == "accepted"
+  expect refusal(["command add", "command Add"]) == "3: Add is already declared on line 2"
+}
+
+test "each word on a command line has one place" {
+  expect refusal(["argument A", "argument B optional", "argument C optional repeatable"])
+    == "accepted"
+  expect refusal(["argument A optional", "argument B"]).starts_with("3: a required argument")
+  expect refusal(["argument A repeatable", "argument B"]).starts_with("3: no argument can follow")
+  expect refusal(["argument A", "command sub"]).starts_with("2: an argument here")
+}
+
+test "a malformed entry is refused at its line" {
+  line = each(
+    "option",
+    "option -ab",
+    "option -é",
+    "option --",
+    "option -a -b",
+    "option --a --b",
+    "option -a file",
+    "option -a A B",
+    "option -a [A]",
+    "option -a A=x||y",
+    "option -a A=x|x",
+    "argument",
+    "argument file",
+    "argument A...",
+    "argument A hidden",
+    "argument A=-x",
+    "command",
+    "command a b",
+    "command a.b",
+    "command ../a",
+    "group empty",
+    "about text",
+    "about:",
+    "flag -a",
+  )
+  expect refusal([line]).starts_with("2: ")
+}
+
+test "only commands have lines under them" {
+  expect refusal(["option -a", "  option -b"]).starts_with("3: only a command")
+  expect parse("option -a") fails _
+}
