@@ -1,4 +1,5 @@
 // What a description says about a tool, once inheritance has been worked out.
+import ./rules { Rule }
 
 pub data Command {
   line: Int,
@@ -7,6 +8,7 @@ pub data Command {
   summary: Text,
   about: List<Text> = [],
   options: List<Option> = [],  // Its own come first, and then those that it inherits.
+  rules: List<Rule> = [],
   arguments: List<Argument> = [],
   subcommands: List<Command> = [],
 }

@@ -1,11 +1,12 @@
-// Turns a description into a tree of commands, and hands inherited options down it.
+// Turns a description into a tree of commands, and hands inherited options and rules down it.
 import ./command { Argument, Command, Option }
 import ./declarations { is_name, parse_argument, parse_option }
 import ./outline { Entry }
 import ./problem { problem_at }
+import ./rules { Rule }
 
-// What a command gets from those above it.
-type Inheritance { path: List<Text> = [], options: List<Option> = [] }
+// What a command gets from those above it. The rules refer to positions in this list of options.
+type Inheritance { path: List<Text> = [], options: List<Option> = [], rules: List<Rule> = [] }
 
 pub fn parse(source: [u8]) -> Command {
   root = outline.parse(source)
@@ -17,6 +18,8 @@ pub fn parse(source: [u8]) -> Command {
 }
 
 fn is_command(entry: Entry) -> Bool { entry.keyword == "command" or entry.keyword == "group" }
+
+fn is_rule(entry: Entry) -> Bool { entry.keyword == "exclusive" or entry.keyword == "one-of" }
 
 fn parse_command(entry: Entry, inherited: Inheritance) -> Command {
   // Only the tool's own name may have a dot, since dots separate the commands in a page's name.
@@ -36,20 +39,23 @@ fn parse_command(entry: Entry, inherited: Inheritance) -> Command {
     if not is_command(child) { add_entry(edit command, child) }
   }
 
-  command.options.extend(inherited.options)
-  check_option_names(command.options)
-
-  passed_on = Inheritance {
-    path: command.path,
-    options: command.options.filter(option => option.is_inherited),
+  inherit(edit command, inherited)
+  positions = positions_by_name(command.options)
+  for child in entry.children {
+    if is_rule(child) { command.rules.push(parse_rule(child, positions)) }
   }
 
+  passed_on = inheritance_from(command)
   for child in entry.children {
     if is_command(child) { command.subcommands.push(parse_command(child, passed_on)) }
   }
 
   check_subcommands(command)
-  if command.is_group { command.options.clear() }
+  if command.is_group {
+    command.options.clear()
+    command.rules.clear()
+  }
+
   command
 }
 
@@ -65,12 +71,21 @@ fn add_entry(edit command: Command, entry: Entry) {
     "option" => {
       var option = parse_option(entry, command.title())
       if command.is_group { option.is_inherited = true }
+      if option.is_required {
+        command.rules.push(Rule {
+          line: entry.line,
+          options: [command.options.size],
+          is_required: true,
+        })
+      }
+
       command.options.push(option)
     }
     "argument" => add_argument(edit command.arguments, parse_argument(entry))
+    _ if is_rule(entry) => {}  // A rule is read once all the options are known.
     else => fail problem_at(
       entry.line,
-      "'{entry.keyword}' isn't one of command, group, about, option and argument",
+      "'{entry.keyword}' isn't one of command, group, about, option, argument, exclusive and one-of",
     )
   }
 
@@ -97,20 +112,66 @@ fn add_argument(edit arguments: List<Argument>, take argument: Argument) {
   arguments.push(argument)
 }
 
-fn check_option_names(options: [Option]) {
-  var lines = Map<Text, Int>()
-  for option in options {
-    for name in option.names() {
-      if lines.get(name) is some(other) {
-        fail problem_at(
-          max(option.line, other),
-          "{name} is already declared on line {min(option.line, other)}",
-        )
-      }
+fn inherit(edit command: Command, inherited: Inheritance) {
+  own_count = command.options.size
+  command.options.extend(inherited.options)
+  for rule in inherited.rules {
+    command.rules.push(Rule { ..rule, options: rule.options.map(at => own_count + at) })
+  }
+}
 
-      lines[name] = option.line
+// Inherited options still exclude each other in a subcommand. One of them is only required there if
+// the whole choice was inherited, since the parent could have been satisfied by another.
+fn inheritance_from(command: Command) -> Inheritance {
+  var inheritance = Inheritance { path: command.path }, new_positions = Map<Size, Size>()
+  for at, option in command.options {
+    if option.is_inherited {
+      new_positions[at] = inheritance.options.size
+      inheritance.options.push(option)
     }
   }
+
+  for rule in command.rules {
+    options = rule.options.filter_map(at => new_positions.get(at))
+    is_required = rule.is_required and options.size == rule.options.size
+    if is_required or options.size > 1 {
+      inheritance.rules.push(Rule { line: rule.line, options, is_required })
+    }
+  }
+
+  inheritance
+}
+
+// Fails if two options share a name.
+fn positions_by_name(options: [Option]) -> Map<Text, Size> {
+  var positions = Map<Text, Size>()
+  for at, option in options {
+    for name in option.names() {
+      if positions.get(name) is some(other) {
+        lines = [option.line, options[other].line].sorted()
+        fail problem_at(lines[1], "{name} is already declared on line {lines[0]}")
+      }
+
+      positions[name] = at
+    }
+  }
+
+  positions
+}
+
+fn parse_rule(entry: Entry, positions: Map<Text, Size>) -> Rule {
+  var options = List<Size>()
+  for name in entry.head.words() {
+    at = positions.get(name) else fail problem_at(entry.line, "this command has no option {name}")
+    if options.has(at) { fail problem_at(entry.line, "{name} is in this rule twice") }
+    options.push(at)
+  }
+
+  if options.size < 2 or not entry.body.is_empty() {
+    fail problem_at(entry.line, "{entry.keyword} takes two or more options, and no text")
+  }
+
+  Rule { line: entry.line, options, is_required: entry.keyword == "one-of" }
 }
 
 fn check_subcommands(command: Command) {

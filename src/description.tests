@@ -87,3 +87,39 @@ test "only commands have lines under them" {
   expect refusal(["option -a", "  option -b"]).starts_with("3: only a command")
   expect parse("option -a") fails _
 }
+
+// Returns each rule as its options' names, with a ! if one of them is required.
+fn Command.rule_texts(self) -> List<Text> {
+  @rules.map(rule => {
+    names = rule.options.map(at => @options[at].name()).join(" ")
+    if rule.is_required { "{names}!" } else { names }
+  })
+}
+
+test "a subcommand keeps the rules that are about its inherited options" {
+  tool = parse("""
+    command tool
+      one-of -a -b
+      one-of -b -c -d
+      exclusive -a -d
+      option -d
+      option -a --all inherited
+      option -b inherited
+      option -c inherited
+      option -r required inherited
+      option -s required
+      command sub
+        option -x
+        exclusive -x --all
+        command deep
+          option -y
+    """)
+  expect tool.rule_texts() == ["-r!", "-s!", "--all -b!", "-b -c -d!", "--all -d"]
+  expect tool.subcommands[0].rule_texts() == ["-r!", "--all -b!", "-b -c", "-x --all"]
+  expect tool.subcommands[0].subcommands[0].rule_texts() == ["-r!", "--all -b!", "-b -c"]
+}
+
+test "a rule names two or more different options" {
+  rule = each("exclusive -a", "one-of -a --all", "one-of -a -z", "exclusive -a -b: Why.")
+  expect refusal(["option -a --all", "option -b", rule]).starts_with("4: ")
+}
