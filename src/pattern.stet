@@ -1,0 +1,98 @@
+// The shape of a usage line, what a reader may type after seeing it, and a check that all of that
+// is allowed. The check counts, so it never has to list the combinations.
+import ./rules { Rule, allows, obeys }
+
+pub type Pattern =
+  | option(Size)             // -a
+  | optional(Pattern)        // [-a]
+  | sequence(List<Pattern>)  // -a -b
+  | choice(List<Pattern>)    // (-a | -b)
+
+// Whether a reader who follows the pattern from left to right can end up with these options.
+pub spec fn permits(pattern: Pattern, given: [Size]) -> Bool {
+  match pattern {
+    :option(option) => given == [option]
+    :optional(inner) => given.size == 0 or permits(inner, given)
+    :sequence(parts) => permits_in_order(parts, given)
+    :choice(alternatives) => any alternative in alternatives { permits(alternative, given) }
+  }
+}
+
+spec fn permits_in_order(parts: [Pattern], given: [Size]) -> Bool {
+  if parts.size == 0 { return given.size == 0 }
+  any cut in 0..=given.size {
+    permits_in_order(parts[..parts.size - 1], given[..cut])
+      and permits(parts[parts.size - 1], given[cut..])
+  }
+}
+
+pub spec fn is_safe(pattern: Pattern, rules: [Rule]) -> Bool {
+  every given: [Size] {
+    if permits(pattern, given) { allows(rules, given) }
+  }
+}
+
+spec fn among(given: [Size], options: [Size]) -> Int { given.count(option => options.has(option)) }
+
+pub data Range { fewest: Int, most: Int }
+
+// Returns how many of these options a reader of the pattern can end up with.
+pub fn count_range(pattern: Pattern, options: [Size]) -> Range {
+  claim result.fewest >= 0 and result.most >= 0
+  claim every given: [Size] {
+    if permits(pattern, given) { result.fewest <= among(given, options) <= result.most }
+  }
+
+  match pattern {
+    :option(option) => {
+      count = Int(options.has(option))
+      Range { fewest: count, most: count }
+    }
+    :optional(inner) => Range { fewest: 0, most: count_range(inner, options).most }
+    :sequence(parts) => {
+      var total = Range { fewest: 0, most: 0 }
+      for at, part in parts {
+        invariant total.fewest >= 0 and total.most >= 0
+        invariant every given: [Size] {
+          if permits_in_order(parts[..at], given) {
+            total.fewest <= among(given, options) <= total.most
+          }
+        }
+
+        range = count_range(part, options)
+        total = Range { fewest: total.fewest + range.fewest, most: total.most + range.most }
+      }
+
+      total
+    }
+    :choice(alternatives) => {
+      var widest = Range { fewest: Int.max_value(), most: 0 }
+      for alternative in alternatives {
+        range = count_range(alternative, options)
+        widest = Range {
+          fewest: min(widest.fewest, range.fewest),
+          most: max(widest.most, range.most),
+        }
+      }
+
+      widest
+    }
+  }
+}
+
+pub fn follows_rules(pattern: Pattern, rules: [Rule]) -> Bool {
+  claim if result { is_safe(pattern, rules) }
+
+  rules.all(rule => follows_rule(pattern, rule))
+}
+
+fn follows_rule(pattern: Pattern, rule: Rule) -> Bool {
+  claim if result {
+    every given: [Size] {
+      if permits(pattern, given) { obeys(rule, given) }
+    }
+  }
+
+  range = count_range(pattern, rule.options)
+  range.most <= 1 and (range.fewest >= 1 or not rule.is_required)
+}
