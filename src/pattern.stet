@@ -8,6 +8,42 @@ pub type Pattern =
   | sequence(List<Pattern>)  // -a -b
   | choice(List<Pattern>)    // (-a | -b)
 
+pub fn Pattern.sequence_of(parts: [Pattern]) -> Pattern {
+  if parts is [only] { only } else { :sequence(parts) }
+}
+
+// Writes `[-a | -b | -c]` in place of `([-a] | (-b | -c))`.
+pub fn Pattern.choice_of(patterns: [Pattern]) -> Pattern {
+  if patterns is [only] { return only }
+
+  choice: Pattern = :choice(patterns.flat_map(pattern => pattern.alternatives()))
+  if patterns.any(pattern => pattern.may_be_empty()) { :optional(choice) } else { choice }
+}
+
+// Returns the pieces that stand side by side in the pattern.
+pub fn Pattern.parts(self) -> List<Pattern> {
+  if self is :sequence(parts) { parts } else { [self] }
+}
+
+// Returns the pattern's alternatives, apart from that of giving nothing.
+fn Pattern.alternatives(self) -> List<Pattern> {
+  match self {
+    :optional(inner) => inner.alternatives()
+    :choice(alternatives) => alternatives
+    :sequence(parts) if parts.is_empty() => []
+    :option(_) | :sequence(_) => [self]
+  }
+}
+
+fn Pattern.may_be_empty(self) -> Bool {
+  match self {
+    :option(_) => false
+    :optional(_) => true
+    :sequence(parts) => parts.all(part => part.may_be_empty())
+    :choice(alternatives) => alternatives.any(alternative => alternative.may_be_empty())
+  }
+}
+
 // Whether a reader who follows the pattern from left to right can end up with these options.
 pub spec fn permits(pattern: Pattern, given: [Size]) -> Bool {
   match pattern {
