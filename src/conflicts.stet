@@ -1,5 +1,6 @@
 // The graph of which options can't be given together.
 import bitset { BitSet }
+import ./pattern { Pattern }
 import ./rules { Rule }
 
 // Each option has the set of those that it excludes, which never holds the option itself.
@@ -18,6 +19,32 @@ pub fn Conflicts.stated_by(rules: [Rule], option_count: Size) -> Conflicts {
   Conflicts { of }
 }
 
+// Two options conflict if no line has room for both. That finds conflicts that no one rule states,
+// as when two options between them exclude all of a required choice.
+pub fn Conflicts.shown_by(lines: [Pattern], option_count: Size) -> Conflicts {
+  all = BitSet.new().complement(option_count)
+  var of = List.filled_by(option_count, option => difference(all, BitSet.of([option])))
+  for line in lines { remove_companions(edit of, line) }
+  Conflicts { of }
+}
+
+fn remove_companions(edit conflicts: List<BitSet>, pattern: Pattern) {
+  match pattern {
+    :option(_) => {}
+    :optional(inner) => remove_companions(edit conflicts, inner)
+    :choice(alternatives) => for side in alternatives { remove_companions(edit conflicts, side) }
+    :sequence(parts) => {
+      all = BitSet.of(pattern.mentions())
+      for part in parts {
+        own = BitSet.of(part.mentions())
+        companions = difference(all, own)
+        for option in own.iter() { conflicts[option].remove_all(companions) }
+        remove_companions(edit conflicts, part)
+      }
+    }
+  }
+}
+
 // Divides the options into as many sets as possible that have no conflicts between them.
 pub fn Conflicts.independent_sets(self, options: BitSet) -> List<BitSet> {
   connected_sets(options, (option, left) => intersection(left, @of[option]))
@@ -26,6 +53,26 @@ pub fn Conflicts.independent_sets(self, options: BitSet) -> List<BitSet> {
 // Divides the options into as many sets as possible that exclude each other completely.
 pub fn Conflicts.rival_sets(self, options: BitSet) -> List<BitSet> {
   connected_sets(options, (option, left) => difference(left, @of[option]))
+}
+
+// Gathers the options into sets whose members all have the same conflicts outside their set.
+pub fn Conflicts.twin_sets(self, options: BitSet) -> List<BitSet> {
+  var sets = List<BitSet>()
+  for option in options.iter() {
+    var set = BitSet.of([option])
+    while sets.find_where(other => @are_twins(set, other, options)) is some(at) {
+      set.add_all(sets.remove(at))
+    }
+
+    sets.push(set)
+  }
+
+  sets
+}
+
+fn Conflicts.are_twins(self, a: BitSet, b: BitSet, options: BitSet) -> Bool {
+  others = difference(difference(options, a), b)
+  @excluded_by_all(a, others).key() == @excluded_by_all(b, others).key()
 }
 
 // Returns the options that conflict with every one of these.

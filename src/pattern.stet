@@ -25,6 +25,15 @@ pub fn Pattern.parts(self) -> List<Pattern> {
   if self is :sequence(parts) { parts } else { [self] }
 }
 
+// Returns the options in the order that they're written, with any repeats.
+pub fn Pattern.mentions(self) -> List<Size> {
+  match self {
+    :option(option) => [option]
+    :optional(inner) => inner.mentions()
+    :sequence(parts) | :choice(parts) => parts.flat_map(part => part.mentions())
+  }
+}
+
 // Returns the pattern's alternatives, apart from that of giving nothing.
 fn Pattern.alternatives(self) -> List<Pattern> {
   match self {

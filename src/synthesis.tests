@@ -37,6 +37,23 @@ test "a chain of four takes two lines" {
   expect lines_for(4, "ab bc cd") == ["[a] [c | d]", "b [d]"]
 }
 
+test "options that conflict alike are split together" {
+  expect lines_for(6, "abc bcde def") == ["[a] [d | e | f]", "(b | c) [f]"]
+}
+
+test "a knot that the required choices undo takes one line" {
+  expect lines_for(5, "ab! bc! cd! de!") == ["(a c e | b d)"]
+}
+
+test "many knots don't multiply without end" {
+  expect lines_for(12, "ab bc cd ef fg gh ij jk kl") == [
+    "[a] [c | d] [e] [g | h] [[i] [k | l] | j [l]]",
+    "[a] [c | d] f [h] [[i] [k | l] | j [l]]",
+    "b [d] [e] [g | h] [[i] [k | l] | j [l]]",
+    "b [d] f [h] [[i] [k | l] | j [l]]",
+  ]
+}
+
 test "rules that can't be met have no lines" {
   expect lines_for(2, "a! b! ab").is_empty()
   expect lines_for(3, "ab! bc! ac!").is_empty()
@@ -76,9 +93,47 @@ fn readings(pattern: Pattern) -> List<Int> {
   }
 }
 
+// One line that names each option once is enough, unless four options form a chain in which just
+// the neighbors are ever seen together. Graphs with no such chain are known as cographs.
+fn fits_one_line(allowed: Set<Int>, count: Size) -> Bool {
+  var meets = List.filled(count, List.filled(count, false))
+  for bits in allowed {
+    given = BitSet.of_words([u64(bits)]).list()
+    for a in given {
+      for b in given { meets[a][b] = a != b }
+    }
+  }
+
+  for a in 0..count {
+    for b in 0..count {
+      for c in 0..count {
+        if not meets[a][b] or not meets[b][c] or meets[a][c] { continue }
+        for d in 0..count {
+          if meets[c][d] and not meets[a][d] and not meets[b][d] { return false }
+        }
+      }
+    }
+  }
+
+  true
+}
+
 fn expect_exact_lines(rules: [Rule], count: Size, shown: BitSet) {
   lines = usage_lines(rules, count, shown)
-  expect Set.of(lines.flat_map(line => readings(line))) == allowed_combinations(rules, count, shown)
+  allowed = allowed_combinations(rules, count, shown)
+  expect Set.of(lines.flat_map(line => readings(line))) == allowed
+
+  mentions = lines.flat_map(line => line.mentions())
+  expect (lines.size <= 1 and Set.of(mentions).size == mentions.size)
+    == fits_one_line(allowed, count)
+
+  conflicts = Conflicts.shown_by(lines, count)
+  for a in 0..count {
+    for b in 0..count {
+      both = (1 << a) | (1 << b)
+      expect conflicts.of[a].has(b) == (a != b and not allowed.any(bits => (bits & both) == both))
+    }
+  }
 }
 
 test "the lines are exact for every way that five options can conflict" {
