@@ -44,3 +44,7 @@ pub fn Option.names(self) -> List<Text> {
   if @long is some(long) { names.push(long) }
   names
 }
+
+pub fn Argument.label(self) -> Text {
+  if @is_repeatable { "{@value.name}..." } else { @value.name }
+}

@@ -101,12 +101,14 @@ fn connected_sets(options: BitSet, neighbors_among: fn(Size, BitSet) -> BitSet) 
   sets
 }
 
-pub fn intersection(take set: BitSet, other: BitSet) -> BitSet {
-  set.retain_all(other)
-  set
+pub fn intersection(set: BitSet, other: BitSet) -> BitSet {
+  var common = copy set
+  common.retain_all(other)
+  common
 }
 
-pub fn difference(take set: BitSet, other: BitSet) -> BitSet {
-  set.remove_all(other)
-  set
+pub fn difference(set: BitSet, other: BitSet) -> BitSet {
+  var rest = copy set
+  rest.remove_all(other)
+  rest
 }

@@ -1,10 +1,5 @@
 import ./command { Value }
-
-// Returns the problem with a command that has these lines under it, which begin at line 2.
-fn refusal(lines: [Str]) -> Text {
-  _ = parse("command tool\n  {lines.join("\n  ")}") catch e { return "{e.line}: {e.message}" }
-  "accepted"
-}
+import ./fixtures { refusal }
 
 fn Command.option_names(self) -> Text { @options.map(option => option.name()).join(" ") }
 

@@ -3,18 +3,42 @@ import cli
 import io
 import system
 import ./description
+import ./page { Page }
 import ./problem { Problem }
 
 // Turns one description of a tool into its help screens, reference pages, usage lines and
 // completion table.
 type Action =
   | validate(description: cli.File)  // report the first mistake in a description
+  // print the usage lines of a command and those under it
+  | usage(description: cli.File, command: List<Text>)
 
 Action is cli.Cli
 
+type Misuse { message: Text }
+
+// The whole description is checked before anything is written, whichever part is asked for.
+fn load(file: cli.File) -> List<Page> {
+  source = io.read(file.path())
+  page.pages_of(description.parse(source))
+}
+
+// The words name a command without the tool's own name, so no words name the tool itself.
+fn pages_under(pages: [Page], words: [Text]) -> List<Page> {
+  found = pages.filter(page => page.path[1..].first_items(words.size) == words)
+  if found.is_empty() {
+    fail Misuse { message: "{pages[0].title()} has no command '{words.join(" ")}'" }
+  }
+
+  found
+}
+
 fn run(action: Action) {
   match action {
-    :validate(file) => _ = description.parse(io.read(file.path()))
+    :validate(file) => _ = load(file)
+    :usage(file, words) => for page in pages_under(load(file), words) {
+      for line in page.usage { Console.print(line.text(page.title())) }
+    }
   }
 }
 
@@ -27,6 +51,7 @@ fn main() -> u8 {
   run(action) catch failure {
     return match failure {
       Problem(problem) => report(1, "line {problem.line}: {problem.message}")
+      Misuse(misuse) => report(2, misuse.message)
       io.Error(error) => report(2, "{error}")
     }
   }

@@ -23,3 +23,18 @@ test "a mistake exits with 1, and a missing file with 2" with scenarios {
       == CommandResult { exit_code: 2, stderr: "helpgen: \"x\": no such file or folder\n" }
   })
 }
+
+test "usage covers a command and all those under it" with scenarios {
+  with_description(
+    "group git\n  option -v\n  command remote\n    command add\n  command log",
+    () => {
+      expect run_command("usage tool remote") == CommandResult {
+        stdout: "git remote [-v]\ngit remote COMMAND ...\ngit remote add [-v]\n",
+      }
+
+      expect run_command("usage tool").stdout.lines().size == 5
+      expect run_command("usage tool remote rm")
+        == CommandResult { exit_code: 2, stderr: "helpgen: git has no command 'remote rm'\n" }
+    },
+  )
+}

@@ -1,0 +1,13 @@
+// Helpers that several modules' tests share.
+import ./description
+import ./page { Page, pages_of }
+
+// Returns the pages of a command named `tool` that has these lines under it, from line 2 on.
+pub fn pages_from(lines: [Str]) -> List<Page> {
+  pages_of(description.parse("command tool\n  {lines.join("\n  ")}"))
+}
+
+pub fn refusal(lines: [Str]) -> Text {
+  _ = pages_from(lines) catch e { return "{e.line}: {e.message}" }
+  "accepted"
+}
