@@ -1,0 +1,42 @@
+// A long option can be typed as any beginning of its name that no other option shares.
+import ./command { Option }
+
+spec fn matches(option: Option, typed: Str) -> Bool {
+  option.long is some(long) and long.starts_with(typed)
+}
+
+pub spec fn matches_only(options: [Option], at: Int, typed: Str) -> Bool {
+  every other, option in options { matches(option, typed) == (other == at) }
+}
+
+// Returns the shortest abbreviation that ends in a letter or a digit, or none if it would be the
+// whole name. `options` has to include the hidden ones, since the tool matches those too.
+pub fn shortest(options: [Option], at: Size) -> Text? {
+  require at < options.size
+  claim if result is some(typed) { matches_only(options, at, typed) }
+
+  long = try options[at].long
+  var size = "--x".size
+  for next, option in options {
+    invariant every other in 0..next { other == at or shared_size(long, options[other]) < size }
+
+    if next != at { size = max(size, shared_size(long, option) + 1) }
+  }
+
+  while size < long.size and long[size - 1] is '-' | '_' { size += 1 }
+  if size < long.size { long[..size] } else { none }
+}
+
+// Returns how much of the name the other option's long name also begins with.
+fn shared_size(name: Str, other: Option) -> Int {
+  claim result >= 0
+  claim other.long is not some(rival)
+    or result >= name.size
+    or result >= rival.size
+    or name[result] != rival[result]
+
+  rival = other.long else return 0
+  var size = 0
+  while size < name.size and size < rival.size and name[size] == rival[size] { size += 1 }
+  size
+}
