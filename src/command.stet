@@ -1,5 +1,6 @@
 // What a description says about a tool, once inheritance has been worked out.
 import ./rules { Rule }
+import ./shell_words { Word }
 
 pub data Command {
   line: Int,
@@ -10,6 +11,7 @@ pub data Command {
   options: List<Option> = [],  // Its own come first, and then those that it inherits.
   rules: List<Rule> = [],
   arguments: List<Argument> = [],
+  examples: List<Example> = [],
   subcommands: List<Command> = [],
 }
 
@@ -30,6 +32,8 @@ pub data Argument { line: Int, value: Value, summary: Text, is_required: Bool, i
 
 // A placeholder such as FILE. If it has no choices, any word will do.
 pub data Value { name: Text, choices: List<Text> }
+
+pub data Example { line: Int, caption: Text, words: List<Word> }
 
 pub fn Command.title(self) -> Text { @path.join(" ") }
 

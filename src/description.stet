@@ -1,9 +1,10 @@
 // Turns a description into a tree of commands, and hands inherited options and rules down it.
-import ./command { Argument, Command, Option }
+import ./command { Argument, Command, Example, Option }
 import ./declarations { is_name, parse_argument, parse_option }
 import ./outline { Entry }
 import ./problem { problem_at }
 import ./rules { Rule }
+import ./shell_words
 
 // What a command gets from those above it. The rules refer to positions in this list of options.
 type Inheritance { path: List<Text> = [], options: List<Option> = [], rules: List<Rule> = [] }
@@ -82,10 +83,18 @@ fn add_entry(edit command: Command, entry: Entry) {
       command.options.push(option)
     }
     "argument" => add_argument(edit command.arguments, parse_argument(entry))
+    "example" => {
+      if command.is_group {
+        fail problem_at(entry.line, "a group can't be run, so it has no examples")
+      }
+
+      words = shell_words.split(entry.line, entry.body)
+      command.examples.push(Example { line: entry.line, caption: entry.head, words })
+    }
     _ if is_rule(entry) => {}  // A rule is read once all the options are known.
     else => fail problem_at(
       entry.line,
-      "'{entry.keyword}' isn't one of command, group, about, option, argument, exclusive and one-of",
+      "'{entry.keyword}' isn't one of command, group, about, option, argument, exclusive, one-of and example",
     )
   }
 

@@ -118,3 +118,10 @@ test "a rule names two or more different options" {
   rule = each("exclusive -a", "one-of -a --all", "one-of -a -z", "exclusive -a -b: Why.")
   expect refusal(["option -a --all", "option -b", rule]).starts_with("4: ")
 }
+
+test "an example has a caption and words" {
+  example = parse("command t\n  example Greet Ann: t 'hello: Ann'").examples[0]
+  expect example.caption == "Greet Ann"
+    and example.words.map(word => word.value) == ["t", "hello: Ann"]
+  expect refusal(["group g", "  example: tool g", "  command c"]).starts_with("3: a group can't")
+}
