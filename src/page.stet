@@ -1,6 +1,7 @@
 // All that's shown about a command. Every output is written from a Page, so they can't disagree.
 import bitset { BitSet }
 import ./command { Command }
+import ./invocation { check_example }
 import ./pattern { Pattern, is_safe }
 import ./problem { problem_at }
 import ./synthesis { usage_lines }
@@ -19,6 +20,8 @@ pub fn pages_of(command: Command) -> List<Page> {
 
 fn page_of(command: Command) -> Page {
   patterns = patterns_of(command)
+  for example in command.examples { check_example(command, example) }
+
   Page { path: command.path, usage: usage.spell(command, patterns) }
 }
 

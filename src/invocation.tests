@@ -1,0 +1,69 @@
+import ./fixtures { refusal }
+
+// Returns what's wrong with `tool send` followed by these words.
+fn verdict(words: Str) -> Text {
+  refusal([
+    "option -v --verbose inherited repeatable",
+    "option --version",
+    "command send",
+    "  option -t --to ADDRESS required",
+    "  option --total",
+    "  option --via MODE=air|sea",
+    "  option -f --fast",
+    "  option -s --slow",
+    "  option --secret hidden",
+    "  one-of -f -s",
+    "  argument FILE",
+    "  argument SIZE=s|m optional repeatable",
+    "  example: tool send {words}",
+  ]).trim_prefix("14: this example ")
+}
+
+test "options can be bundled, attached, abbreviated and mixed with arguments" {
+  words = each(
+    "--to ann -f a",
+    "a --to=ann --slow",
+    "-vvftann a",
+    "-ft ann a s m s",
+    "-ft - -",
+    "-f --to= a",
+    "--to=-5 --fa --vi air --ver a",
+    "-ft ann -- --secret m",
+    "-ft 'Ann Lee' 'a b'",
+  )
+  expect verdict(words) == "accepted"
+}
+
+test "an example has to follow the rules" {
+  expect verdict("-f a") == "needs --to"
+  expect verdict("-t ann a") == "needs --fast or --slow"
+  expect verdict("-t ann -fs a") == "has both --fast and --slow"
+  expect verdict("-t ann -f --fast a") == "repeats --fast"
+  expect verdict("-t ann -f --secret a") == "would reveal the hidden option --secret"
+}
+
+test "an example's options have to be the command's own or inherited" {
+  expect verdict("-ft ann --version a") == "has the unknown option --version"
+  expect verdict("-fé") == "has the unknown option -é"
+  expect verdict("--=x") == "has the unknown option --"
+  expect verdict("--t ann -f a") == "has --t, which could be --to or --total"
+  expect verdict("-t ann --s a") == "has --s, which could be --slow or --secret"
+}
+
+test "an example's values and arguments have to fit" {
+  expect verdict("-f a --to") == "needs a value for --to"
+  expect verdict("--to -f a") == "needs a value for --to"
+  expect verdict("-t ann --fast=yes a") == "gives a value to --fast, which takes none"
+  expect verdict("-ft ann --via rail a") == "has 'rail' for MODE, which is one of air, sea"
+  expect verdict("-ft ann") == "needs FILE"
+  expect verdict("-ft ann a s xl") == "has 'xl' for SIZE, which is one of s, m"
+  expect refusal(["argument A", "example: tool a b"])
+    == "3: this example has the extra argument 'b'"
+}
+
+test "an example has to run its own command" {
+  expect refusal([each("example: other", "example:")]) == "2: this example has to begin with `tool`"
+  expect refusal(["command a", "  example: tool"]) == "3: this example has to begin with `tool a`"
+  expect refusal(["command a", "example: tool a"])
+    == "3: this example belongs under the subcommand a"
+}
