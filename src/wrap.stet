@@ -1,0 +1,59 @@
+// Fits text into rows of a terminal.
+import unicode { display_width }
+import extra/ucd/breaks
+
+// Where a block of text goes: what's before its first row, the indent of the others, and the column
+// at which they all end.
+pub data Frame { lead: Text, indent: Size, width: Int }
+
+// The columns that a row other than the first has for its text.
+pub fn Frame.room(self) -> Int { @width - @indent }
+
+// A piece is never broken, so one that's too wide gets a row to itself and overflows it.
+pub fn Frame.fill(self, pieces: [Text]) -> List<Text> {
+  var rows = List<Text>()
+  for at, row in into_rows(pieces, @width - display_width(@lead), @room()) {
+    margin = if at == 0 { @lead } else { " ".repeat(@indent) }
+    rows.push(margin + row.join(" "))
+  }
+
+  if rows.is_empty() { [@lead.trim_end()] } else { rows }
+}
+
+// Prose only breaks at spaces, which keeps --dry-run and links whole. The exception is a long run
+// of Chinese or Japanese, which has no spaces.
+pub fn Frame.words_of(self, prose: Str) -> List<Text> {
+  var pieces = List<Text>()
+  for word in prose.words() {
+    if word.chars.any(char => unicode.char_width(char) == 2) and display_width(word) > @room() {
+      pieces.append(breaks.wrap(word, breaks.WrapOptions { columns: @room() }))
+    } else {
+      pieces.push(word)
+    }
+  }
+
+  pieces
+}
+
+pub fn Frame.prose(self, text: Str) -> List<Text> { @fill(@words_of(text)) }
+
+fn into_rows(pieces: [Text], first_room: Int, room: Int) -> List<List<Text>> {
+  claim result.flat_map(row => row) == pieces
+
+  var rows = List<List<Text>>(), row = List<Text>(), left = first_room
+  for at, piece in pieces {
+    invariant rows.flat_map(done => done) + row == pieces[..at]
+
+    width = display_width(piece)
+    if width > left and not row.is_empty() {
+      rows.push(replace(edit row, []))
+      left = room
+    }
+
+    row.push(piece)
+    left -= width + 1
+  }
+
+  if not row.is_empty() { rows.push(row) }
+  rows
+}

@@ -1,0 +1,23 @@
+const narrow = Frame { lead: "-a  ", indent: 2, width: 12 }
+
+test "rows are filled right up to the width" {
+  expect narrow.prose("one four  and then some") == ["-a  one four", "  and then", "  some"]
+  expect narrow.prose("") == ["-a"]
+}
+
+test "a word that's too wide stays whole" {
+  expect narrow.prose("use --dry-run-first ok") == ["-a  use", "  --dry-run-first", "  ok"]
+}
+
+test "width is counted in columns, and Japanese breaks without spaces" {
+  expect narrow.prose("déjà été") == ["-a  déjà été"]
+  expect Frame { lead: "", indent: 0, width: 8 }.prose("荷物を送る命令です")
+    == ["荷物を送", "る命令で", "す"]
+}
+
+test "no word is lost, and a row only overflows with a single word" (sizes: List<u8>, width: u8) {
+  words = sizes.map(size => "x".repeat(1 + size % 20))
+  rows = Frame { lead: "  ", indent: 4, width }.fill(words)
+  expect rows.join(" ").words().map(word => Text(word)) == words
+  expect rows.all(row => row.size <= width or row.words().count() == 1)
+}
