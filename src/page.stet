@@ -1,13 +1,35 @@
 // All that's shown about a command. Every output is written from a Page, so they can't disagree.
 import bitset { BitSet }
-import ./command { Command }
+import ./abbreviation { matches_only }
+import ./command { Argument, Command, Example, Option }
+import ./conflicts { Conflicts }
 import ./invocation { check_example }
-import ./pattern { Pattern, is_safe }
+import ./pattern { Pattern, count_range, is_safe }
 import ./problem { problem_at }
 import ./synthesis { usage_lines }
 import ./usage { UsageLine }
 
-pub data Page { path: List<Text>, usage: List<UsageLine> }
+pub data Page {
+  path: List<Text>,
+  summary: Text,
+  about: List<Text>,
+  usage: List<UsageLine>,
+  subcommands: List<Subcommand>,
+  arguments: List<Argument>,
+  options: List<Listing>,
+  examples: List<Example>,
+}
+
+pub data Subcommand { name: Text, summary: Text }
+
+// A visible option, with what's true of it in this command.
+pub data Listing {
+  at: Size,  // Its position among all of the command's options.
+  option: Option,
+  abbreviation: Text?,
+  is_always_needed: Bool,
+  excludes: List<Text>,  // The names of the visible options that can't be given with it.
+}
 
 pub fn Page.title(self) -> Text { @path.join(" ") }
 
@@ -19,10 +41,57 @@ pub fn pages_of(command: Command) -> List<Page> {
 }
 
 fn page_of(command: Command) -> Page {
+  claim if succeeds { lists_visible_options(command, result.options) }
+  claim if succeeds {
+    every example in result.examples { check_example(command, example) returned _ }
+  }
+
   patterns = patterns_of(command)
   for example in command.examples { check_example(command, example) }
 
-  Page { path: command.path, usage: usage.spell(command, patterns) }
+  Page {
+    path: command.path,
+    summary: command.summary,
+    about: command.about,
+    usage: usage.spell(command, patterns),
+    subcommands: command.subcommands.map(sub => Subcommand {
+      name: sub.name(),
+      summary: sub.summary,
+    }),
+    arguments: command.arguments,
+    options: listings(command, patterns),
+    examples: command.examples,
+  }
+}
+
+spec fn lists_visible_options(command: Command, listed: [Listing]) -> Bool {
+  listed.map(listing => listing.option) == command.options.filter(option => not option.is_hidden)
+    and every listing in listed {
+      listing.at < command.options.size
+        and listing.option == command.options[listing.at]
+        and (listing.abbreviation is not some(typed)
+          or matches_only(command.options, listing.at, typed))
+    }
+}
+
+fn listings(command: Command, patterns: [Pattern]) -> List<Listing> {
+  claim lists_visible_options(command, result)
+
+  conflicts = Conflicts.shown_by(patterns, command.options.size)
+  var listed = List<Listing>()
+  for at, option in command.options {
+    if option.is_hidden { continue }
+    rivals = conflicts.of[at].list().filter(other => not command.options[other].is_hidden)
+    listed.push(Listing {
+      at,
+      option,
+      abbreviation: abbreviation.shortest(command.options, at),
+      is_always_needed: patterns.all(line => count_range(line, [at]).fewest > 0),
+      excludes: rivals.map(other => command.options[other].name()),
+    })
+  }
+
+  listed
 }
 
 // Fails unless every visible option finds a place on some line.
