@@ -52,3 +52,16 @@ pub fn Option.names(self) -> List<Text> {
 pub fn Argument.label(self) -> Text {
   if @is_repeatable { "{@value.name}..." } else { @value.name }
 }
+
+pub fn Option.label(self) -> Text {
+  names = @names().join(", ")
+  if @value is some(value) { "{names} {value.name}" } else { names }
+}
+
+pub fn Argument.notes(self) -> List<Text> {
+  if @is_required { @value.notes() } else { ["optional"] + @value.notes() }
+}
+
+pub fn Value.notes(self) -> List<Text> {
+  if @choices.is_empty() { [] } else { ["one of {@choices.join(", ")}"] }
+}

@@ -11,3 +11,7 @@ pub fn refusal(lines: [Str]) -> Text {
   _ = pages_from(lines) catch e { return "{e.line}: {e.message}" }
   "accepted"
 }
+
+const parcel: [u8] = embed "../examples/parcel.txt"
+
+pub fn parcel_pages() -> List<Page> { pages_of(description.parse(parcel)) }

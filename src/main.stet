@@ -3,6 +3,7 @@ import cli
 import io
 import system
 import ./description
+import ./help
 import ./page { Page }
 import ./problem { Problem }
 
@@ -12,8 +13,16 @@ type Action =
   | validate(description: cli.File)  // report the first mistake in a description
   // print the usage lines of a command and those under it
   | usage(description: cli.File, command: List<Text>)
+  | screen(description: cli.File, command: List<Text>, Layout)  // print a command's help screen
+
+data Layout {
+  width: Width = 80,  // wrap at this many columns
+}
+
+type Width = Int where it >= 1, "has to be 1 or more"
 
 Action is cli.Cli
+Layout is cli.Cli { width as "-w --width COLUMNS" }
 
 type Misuse { message: Text }
 
@@ -23,7 +32,8 @@ fn load(file: cli.File) -> List<Page> {
   page.pages_of(description.parse(source))
 }
 
-// The words name a command without the tool's own name, so no words name the tool itself.
+// The words name a command without the tool's own name, so no words name the tool itself. Its
+// own page comes first.
 fn pages_under(pages: [Page], words: [Text]) -> List<Page> {
   found = pages.filter(page => page.path[1..].first_items(words.size) == words)
   if found.is_empty() {
@@ -39,6 +49,8 @@ fn run(action: Action) {
     :usage(file, words) => for page in pages_under(load(file), words) {
       for line in page.usage { Console.print(line.text(page.title())) }
     }
+    :screen(file, words, layout) =>
+      io.write_stdout(help.screen(pages_under(load(file), words)[0], layout.width))
   }
 }
 

@@ -38,3 +38,11 @@ test "usage covers a command and all those under it" with scenarios {
     },
   )
 }
+
+test "a screen is wrapped to the width that's asked for" with scenarios {
+  with_description("group git\n  command log: Show what happened.", () => {
+    expect run_command("screen tool log --width 20")
+      == CommandResult { stdout: "git log - Show what\nhappened.\n\nUsage:\n  git log\n" }
+    expect run_command("screen tool --width 0").exit_code == 2
+  })
+}

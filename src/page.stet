@@ -33,6 +33,21 @@ pub data Listing {
 
 pub fn Page.title(self) -> Text { @path.join(" ") }
 
+// The command's own options come first, and then those of each command above it.
+pub fn Page.options_by_owner(self) -> List<List<Listing>> {
+  @options.group_by(listing => listing.option.owner).values()
+}
+
+// What's said after the option's summary, apart from the options that it excludes.
+pub fn Listing.notes(self) -> List<Text> {
+  var notes = List<Text>()
+  if @is_always_needed { notes.push("required") }
+  if @option.is_repeatable { notes.push("repeatable") }
+  if @option.value is some(value) { notes.append(value.notes()) }
+  if @abbreviation is some(typed) { notes.push("abbreviation {typed}") }
+  notes
+}
+
 // Returns the page of this command, and then those of all the commands under it.
 pub fn pages_of(command: Command) -> List<Page> {
   var pages: List<Page> = [page_of(command)]

@@ -1,0 +1,104 @@
+import ./fixtures { pages_from, parcel_pages }
+
+test "a command's screen" {
+  expect screen(parcel_pages()[1], 80) == """
+    parcel send - Book a delivery.
+
+    Usage:
+      parcel send -t ADDRESS (--air | --sea [--battery]) [--depot NAME]
+                  [--size SIZE] [-v... | -q] FILE...
+
+    Arguments:
+      FILE...           The packing lists, one for each parcel.
+
+    Options:
+      -t, --to ADDRESS  Who gets the parcels. (required; abbreviation --t)
+          --air         Send by air. (abbreviation --a; not with --sea, --battery)
+          --sea         Send by sea, which takes weeks. (abbreviation --se; not with
+                        --air)
+          --battery     Declare a lithium battery, which airlines won't carry.
+                        (abbreviation --b; not with --air)
+          --depot NAME  Hold the parcels at a depot. (abbreviation --dep)
+          --size SIZE   The box to use. (one of small, medium, large; abbreviation
+                        --si)
+
+    Options from parcel:
+      -v, --verbose     Say more about each step. (repeatable; abbreviation --v; not
+                        with --quiet)
+      -q, --quiet       Print nothing but errors. (abbreviation --q; not with
+                        --verbose)
+
+    Examples:
+      # Send two parcels by air
+      parcel send --to 'Ann Lee, 4 Mill Lane, Leeds' --air --size small books.txt \\
+          games.txt
+
+      parcel send -t bob --sea --battery laptop.txt
+
+    """
+}
+
+test "a group's screen lists only its commands" {
+  expect screen(parcel_pages()[3], 80) == """
+    parcel carrier - Manage your accounts with carriers.
+
+    Usage:
+      parcel carrier COMMAND ...
+
+    Commands:
+      add     Add an account.
+      remove  Forget an account.
+
+    """
+}
+
+test "a long label gets its own row, and a long choice breaks before a bar" {
+  page = pages_from([
+    "option --first-of-two: One.",
+    "option -s",
+    "option --third-one DIR",
+    "one-of --first-of-two -s --third-one",
+  ])[0]
+  expect screen(page, 30) == """
+    tool
+
+    Usage:
+      tool (--first-of-two | -s
+           | --third-one DIR)
+
+    Options:
+          --first-of-two
+          One. (abbreviation --f;
+          not with -s,
+          --third-one)
+      -s  (not with
+          --first-of-two,
+          --third-one)
+          --third-one DIR
+          (abbreviation --t; not
+          with --first-of-two, -s)
+
+    """
+}
+
+fn bare_words(text: Str) -> List<Text> {
+  text.words().filter(word => word != "#" and word != `\`).map(word => Text(word))
+}
+
+test "every width shows the same words, and fits once the longest piece does" {
+  for page in parcel_pages() {
+    unwrapped = bare_words(screen(page, 1000))
+    for width in 1..=100 {
+      text = screen(page, width)
+      expect bare_words(text) == unwrapped
+      expect text.lines().all(row => row == row.trim_end())
+      if width >= 37 { expect text.lines().all(row => display_width(row) <= width) }
+    }
+  }
+}
+
+test "wide characters are kept at any width" {
+  page =
+    pages_from(["about: 荷物を送る。", "option -a: 航空便で送る", "example 例です: tool -a"])[0]
+  expect bare_words(screen(page, each(1..20))).join("") == bare_words(screen(page, 1000)).join("")
+}
