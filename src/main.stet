@@ -6,6 +6,7 @@ import ./description
 import ./help
 import ./page { Page }
 import ./problem { Problem }
+import ./reference
 
 // Turns one description of a tool into its help screens, reference pages, usage lines and
 // completion table.
@@ -14,14 +15,20 @@ type Action =
   // print the usage lines of a command and those under it
   | usage(description: cli.File, command: List<Text>)
   | screen(description: cli.File, command: List<Text>, Layout)  // print a command's help screen
+  | pages(description: cli.File, Destination)  // write an HTML reference page for each command
 
 data Layout {
   width: Width = 80,  // wrap at this many columns
 }
 
+data Destination {
+  out: cli.File,  // the folder for the pages, which is made if it's missing
+}
+
 type Width = Int where it >= 1, "has to be 1 or more"
 
 Action is cli.Cli
+Destination is cli.Cli { out as "-o --out FOLDER" }
 Layout is cli.Cli { width as "-w --width COLUMNS" }
 
 type Misuse { message: Text }
@@ -43,6 +50,23 @@ fn pages_under(pages: [Page], words: [Text]) -> List<Page> {
   found
 }
 
+fn save_pages(source: cli.File, folder: Path) {
+  pages = load(source)
+  for page in pages {
+    name = reference.file_name(page.title())
+    if io.is_same_file(source.path(), "{folder}/{name}") {
+      fail Misuse { message: "the page {name} would replace the description" }
+    }
+  }
+
+  // The pages can be made again, so they aren't worth a sync each.
+  io.make_folders(folder)
+  for page in pages {
+    name = reference.file_name(page.title())
+    io.save("{folder}/{name}", reference.document(page).text(), durable: false)
+  }
+}
+
 fn run(action: Action) {
   match action {
     :validate(file) => _ = load(file)
@@ -51,6 +75,7 @@ fn run(action: Action) {
     }
     :screen(file, words, layout) =>
       io.write_stdout(help.screen(pages_under(load(file), words)[0], layout.width))
+    :pages(file, destination) => save_pages(file, destination.out.path())
   }
 }
 

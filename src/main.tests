@@ -1,5 +1,5 @@
 // These tests run the real main on a simulated machine.
-import server/scenarios { CommandResult, run_command }
+import server/scenarios { CommandResult, read_file, run_command, write_file }
 
 // Runs a test's commands on a machine where the file `tool` holds this description.
 fn with_description(text: Str, scene: fn()) {
@@ -44,5 +44,25 @@ test "a screen is wrapped to the width that's asked for" with scenarios {
     expect run_command("screen tool log --width 20")
       == CommandResult { stdout: "git log - Show what\nhappened.\n\nUsage:\n  git log\n" }
     expect run_command("screen tool --width 0").exit_code == 2
+  })
+}
+
+test "pages are written for every command, or for none" with scenarios {
+  with_description("group git\n  command log\n    example: git log -p", () => {
+    expect run_command("pages tool -o out").exit_code == 1
+    expect read_file("out/git.html") is none
+
+    write_file("tool", "group git\n  command log")
+    expect run_command("pages tool -o out") == CommandResult {}
+    expect read_file("out/git.html") is some(page) and page.contains("./git.log.html")
+    expect read_file("out/git.log.html") is some(log) and log.contains("<title>git log</title>")
+  })
+}
+
+test "a page never replaces the description" with scenarios {
+  with_description("", () => {
+    write_file("git.html", "command git")
+    expect run_command("pages git.html -o .").exit_code == 2
+    expect read_file("git.html") == "command git"
   })
 }

@@ -1,0 +1,47 @@
+import ./fixtures { pages_from, parcel_pages }
+
+fn links_in(html: Str) -> List<Text> {
+  html.split_text("href=\"").list()[1..].map(rest => Text(rest.cut('"').0))
+}
+
+test "a page links to the commands above it and below it, and to the options that it names" {
+  pages = parcel_pages()
+  expect links_in(document(pages[3]).text())
+    == ["./parcel.html", "./parcel.carrier.add.html", "./parcel.carrier.remove.html"]
+  expect links_in(document(pages[4]).text()) == [
+    "./parcel.html", "./parcel.carrier.html", "./parcel.carrier.html", "./parcel.html",
+    "#option--quiet", "#option--verbose",
+  ]
+}
+
+test "every link leads somewhere" {
+  pages = parcel_pages()
+  for page in pages {
+    html = document(page)
+    for target in links_in(html.text()) {
+      if target.strip_prefix("#") is some(id) {
+        expect html.text().count("id=\"{id}\"") == 1
+      } else {
+        expect pages.count(other => "./{file_name(other.title())}" == target) == 1
+      }
+    }
+  }
+}
+
+test "similar commands get different files" {
+  pages = pages_from(["command a", "  command b", "command a-b"])
+  expect pages.map(page => file_name(page.title()))
+    == ["tool.html", "tool.a.html", "tool.a.b.html", "tool.a-b.html"]
+}
+
+test "the description's text is never taken as markup" {
+  html = document(
+    pages_from([
+      "about: <b>",
+      "option -a A=<b>: <b>",
+      "argument A: <b>",
+      "example <b>: tool '<b>'",
+    ])[0]
+  )
+  expect not html.text().contains("<b>") and html.text().count("&lt;b&gt;") == 6
+}
