@@ -2,6 +2,7 @@
 import cli
 import io
 import system
+import ./completion
 import ./description
 import ./help
 import ./page { Page }
@@ -16,6 +17,7 @@ type Action =
   | usage(description: cli.File, command: List<Text>)
   | screen(description: cli.File, command: List<Text>, Layout)  // print a command's help screen
   | pages(description: cli.File, Destination)  // write an HTML reference page for each command
+  | completions(description: cli.File)  // print the table of what may be typed next
 
 data Layout {
   width: Width = 80,  // wrap at this many columns
@@ -76,6 +78,7 @@ fn run(action: Action) {
     :screen(file, words, layout) =>
       io.write_stdout(help.screen(pages_under(load(file), words)[0], layout.width))
     :pages(file, destination) => save_pages(file, destination.out.path())
+    :completions(file) => io.write_stdout(completion.table_of(load(file)))
   }
 }
 

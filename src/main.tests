@@ -66,3 +66,11 @@ test "a page never replaces the description" with scenarios {
     expect read_file("git.html") == "command git"
   })
 }
+
+test "the completion table goes to standard output" with scenarios {
+  with_description("group git\n  command log", () => {
+    result = run_command("completions tool")
+    expect result.exit_code == 0
+      and result.stdout.lines()[1..] == ["git\tfirst\tcommand\tlog\t\t\t\t"]
+  })
+}

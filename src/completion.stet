@@ -1,0 +1,80 @@
+// The table of what may be typed next, as tab-separated text. README.md explains its columns. A
+// description can't hold a tab or a line break, so no field needs escaping.
+import ./command { Value }
+import ./page { Listing, Page }
+
+const header = "command\twhen\tkind\tword\tletter\tabbreviation\tunless\tsummary\n"
+
+type Kind = command | option | choice | placeholder
+
+type Row {
+  when: Text,
+  kind: Kind,
+  word: Text,
+  letter: Text = "",
+  abbreviation: Text = "",
+  unless: List<Text> = [],
+  summary: Text,
+}
+
+pub fn table_of(pages: [Page]) -> Text {
+  var text: Text = header
+  for page in pages {
+    title = page.title()
+    for row in rows_of(page) {
+      text.add("{title}\t{row.when}\t{row.kind.name}\t{row.word}\t{row.letter}\t")
+      text.add("{row.abbreviation}\t{row.unless.join(" ")}\t{row.summary}\n")
+    }
+  }
+
+  text
+}
+
+fn rows_of(page: Page) -> List<Row> {
+  var rows = page.subcommands.map(sub => Row {
+    when: "first",
+    kind: :command,
+    word: sub.name,
+    summary: sub.summary,
+  })
+
+  for listing in page.options {
+    option = listing.option
+    rows.push(option_row(listing))
+    if option.value is some(value) {
+      rows.append(value_rows(option.name(), value, option.summary))
+    }
+  }
+
+  for at, argument in page.arguments {
+    position = if argument.is_repeatable { "{at + 1}+" } else { "{at + 1}" }
+    rows.append(value_rows(position, argument.value, argument.summary))
+  }
+
+  rows
+}
+
+fn option_row(listing: Listing) -> Row {
+  option = listing.option
+  Row {
+    when: "any",
+    kind: :option,
+    word: option.name(),
+    letter: option.short else "",
+    abbreviation: listing.abbreviation else "",
+    unless: if option.is_repeatable {
+      listing.excludes
+    } else {
+      [option.name()] + listing.excludes
+    },
+    summary: option.summary,
+  }
+}
+
+fn value_rows(when: Str, value: Value, summary: Str) -> List<Row> {
+  if value.choices.is_empty() {
+    return [Row { when, kind: :placeholder, word: value.name, summary }]
+  }
+
+  value.choices.map(word => Row { when, kind: :choice, word, summary })
+}
