@@ -98,9 +98,10 @@ fn knottiness(conflicts: Conflicts, options: BitSet) -> Int {
 
 // Returns a line for each way to take one line from every part.
 fn side_by_side(parts: [List<Pattern>]) -> List<Pattern> {
+  multiplies = parts.count(part => part.size > 1) > 1
   var rows: List<List<Pattern>> = [[]]
   for part in parts {
-    if part.size == 1 or rows.size * part.size > max_multiplied_lines {
+    if part.size == 1 or (multiplies and rows.size * part.size > max_multiplied_lines) {
       pieces = Pattern.choice_of(part).parts()
       for edit row in rows { row.extend(pieces) }
     } else {

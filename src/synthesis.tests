@@ -54,6 +54,13 @@ test "many knots don't multiply without end" {
   ]
 }
 
+test "an unrelated option doesn't fold a large knot into one line" {
+  rules = "aj al am an be bh bi bl ci dl ek fn gj gn hk hl hn il lm"
+  alone = lines_for(14, rules)
+  expect alone.size > max_multiplied_lines
+  expect lines_for(15, rules) == alone.map(line => "{line} [o]")
+}
+
 test "rules that can't be met have no lines" {
   expect lines_for(2, "a! b! ab").is_empty()
   expect lines_for(3, "ab! bc! ac!").is_empty()
