@@ -12,6 +12,6 @@ pub fn refusal(lines: [Str]) -> Text {
   "accepted"
 }
 
-const parcel: [u8] = embed "../examples/parcel.txt"
+pub const parcel: [u8] = embed "../examples/parcel.txt"
 
 pub fn parcel_pages() -> List<Page> { pages_of(description.parse(parcel)) }

@@ -1,5 +1,6 @@
 // These tests run the real main on a simulated machine.
 import server/scenarios { CommandResult, read_file, run_command, write_file }
+import ./fixtures { parcel }
 
 // Runs a test's commands on a machine where the file `tool` holds this description.
 fn with_description(text: Str, scene: fn()) {
@@ -73,4 +74,27 @@ test "the completion table goes to standard output" with scenarios {
     expect result.exit_code == 0
       and result.stdout.lines()[1..] == ["git\tfirst\tcommand\tlog\t\t\t\t"]
   })
+}
+
+// Each edit replaces one word of the sample with another of its words, or with any text.
+test "a damaged description is refused at one of its lines, or gives every output" (
+  edits: List<(u16, u16, Text?)>,
+) {
+  var words = parcel.split(' ').map(word => copy word)
+  for (target, source, text) in edits.first_items(3) {
+    word = if text is some(noise) { copy noise.bytes } else { words[Int(source) % words.size] }
+    words[Int(target) % words.size] = word
+  }
+
+  damaged = words.join(" ".bytes)
+  pages = page.pages_of(description.parse(damaged)) catch problem {
+    expect 1 <= problem.line <= damaged.split('\n').count()
+    return
+  }
+
+  expect completion.table_of(pages).lines().all(row => row.count("\t") == 7)
+  for page in pages {
+    expect help.screen(page, 80).contains("Usage:\n")
+    expect reference.document(page).text().ends_with("</html>\n")
+  }
 }
