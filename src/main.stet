@@ -69,6 +69,9 @@ fn save_pages(source: cli.File, folder: Path) {
   }
 }
 
+// Unlike io.write_stdout, this ends the program quietly if the reader goes away, as `head` does.
+fn print(text: Str) { io.with_stdout(add => add(text)) }
+
 fn run(action: Action) {
   match action {
     :validate(file) => _ = load(file)
@@ -76,9 +79,9 @@ fn run(action: Action) {
       for line in page.usage { Console.print(line.text(page.title())) }
     }
     :screen(file, words, layout) =>
-      io.write_stdout(help.screen(pages_under(load(file), words)[0], layout.width))
+      print(help.screen(pages_under(load(file), words)[0], layout.width))
     :pages(file, destination) => save_pages(file, destination.out.path())
-    :completions(file) => io.write_stdout(completion.table_of(load(file)))
+    :completions(file) => print(completion.table_of(load(file)))
   }
 }
 

@@ -1,5 +1,5 @@
 // These tests run the real main on a simulated machine.
-import server/scenarios { CommandResult, read_file, run_command, write_file }
+import server/scenarios { CommandResult, read_file, run_command, start_command, write_file }
 import ./fixtures { parcel }
 
 // Runs a test's commands on a machine where the file `tool` holds this description.
@@ -97,4 +97,12 @@ test "a damaged description is refused at one of its lines, or gives every outpu
     expect help.screen(page, 80).contains("Usage:\n")
     expect reference.document(page).text().ends_with("</html>\n")
   }
+}
+
+test "a reader that goes away ends the tool with 141" with scenarios {
+  with_description("command git", () => {
+    process = start_command(each("usage tool", "screen tool", "completions tool"))
+    process.close_output()
+    expect process.wait_for_exit(1m) == 141
+  })
 }
