@@ -88,6 +88,10 @@ fn add_entry(edit command: Command, entry: Entry) {
         fail problem_at(entry.line, "a group can't be run, so it has no examples")
       }
 
+      if entry.body.is_empty() {
+        fail problem_at(entry.line, "write an example as `example Its caption: its command line`")
+      }
+
       words = shell_words.split(entry.line, entry.body)
       command.examples.push(Example { line: entry.line, caption: entry.head, words })
     }

@@ -123,5 +123,6 @@ test "an example has a caption and words" {
   example = parse("command t\n  example Greet Ann: t 'hello: Ann'").examples[0]
   expect example.caption == "Greet Ann"
     and example.words.map(word => word.value) == ["t", "hello: Ann"]
+  expect refusal([each("example:", "example tool")]).starts_with("2: write an example as")
   expect refusal(["group g", "  example: tool g", "  command c"]).starts_with("3: a group can't")
 }

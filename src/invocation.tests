@@ -62,7 +62,7 @@ test "an example's values and arguments have to fit" {
 }
 
 test "an example has to run its own command" {
-  expect refusal([each("example: other", "example:")]) == "2: this example has to begin with `tool`"
+  expect refusal(["example: other"]) == "2: this example has to begin with `tool`"
   expect refusal(["command a", "  example: tool"]) == "3: this example has to begin with `tool a`"
   expect refusal(["command a", "example: tool a"])
     == "3: this example belongs under the subcommand a"
