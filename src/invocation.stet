@@ -4,10 +4,10 @@ import ./command { Argument, Command, Example, Option, Value }
 import ./problem { problem_at }
 import ./rules { allows, find_breach }
 
-pub data Invocation { options: List<Given> = [], operands: List<Text> = [] }
+data Invocation { options: List<Given> = [], operands: List<Text> = [] }
 
 // One use of the option at this position in the command's list.
-pub data Given { at: Size, value: Text? }
+data Given { at: Size, value: Text? }
 
 type Mistake { message: Text }
 
@@ -37,7 +37,7 @@ spec fn are_valid_operands(arguments: [Argument], operands: [Text]) -> Bool {
     }
 }
 
-pub spec fn is_valid(command: Command, invocation: Invocation) -> Bool {
+spec fn is_valid(command: Command, invocation: Invocation) -> Bool {
   (every given in invocation.options {
     given.at < command.options.size
       and is_valid_use(command.options[given.at], given, invocation.options)
@@ -47,6 +47,8 @@ pub spec fn is_valid(command: Command, invocation: Invocation) -> Bool {
 }
 
 pub fn check_example(command: Command, example: Example) {
+  claim if succeeds { check_invocation(command, _) returned _ }
+
   check_invocation(command, read(command, example.words.map(word => word.value))) catch mistake {
     fail problem_at(example.line, "this example {mistake.message}")
   }
