@@ -1,6 +1,5 @@
 // Fits text into rows of a terminal.
 import unicode { display_width }
-import extra/ucd/breaks
 
 // Where a block of text goes: what's before its first row, the indent of the others, and the column
 // at which they all end.
@@ -26,7 +25,7 @@ pub fn Frame.words_of(self, prose: Str) -> List<Text> {
   var pieces = List<Text>()
   for word in prose.words() {
     if word.chars.any(char => unicode.char_width(char) == 2) and display_width(word) > @room() {
-      pieces.append(breaks.wrap(word, breaks.WrapOptions { columns: @room() }))
+      pieces.append(cut_to_fit(word, @room()))
     } else {
       pieces.push(word)
     }
@@ -36,6 +35,19 @@ pub fn Frame.words_of(self, prose: Str) -> List<Text> {
 }
 
 pub fn Frame.prose(self, text: Str) -> List<Text> { @fill(@words_of(text)) }
+
+fn cut_to_fit(word: Str, room: Int) -> List<Text> {
+  var pieces = List<Text>(), piece = ""
+  for grapheme in unicode.graphemes(word) {
+    if not piece.is_empty() and display_width(piece) + display_width(grapheme) > room {
+      pieces.push(replace(edit piece, ""))
+    }
+
+    piece.add(grapheme)
+  }
+
+  pieces + [piece]
+}
 
 fn into_rows(pieces: [Text], first_room: Int, room: Int) -> List<List<Text>> {
   claim result.flat_map(row => row) == pieces
