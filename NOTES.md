@@ -20,3 +20,28 @@ SPEC.md is a brief, so these were decided without the owner.
 5. A command's usage lines, help screen, reference page and completion rows show the same options,
    and none of them shows a hidden one.
 6. Wrapping never loses a word, and every link on a reference page leads somewhere.
+
+## Other rules
+- A subcommand keeps a rule for the options that it inherits. If it inherits only some of a `one-of`,
+  those still exclude each other, but none is required.
+- A description is refused if a command can't be run, if an option can never be given, or if a
+  command or a visible option can only be used along with a hidden option.
+- A command has subcommands or arguments, and not both. A required argument can't follow an optional
+  one. An option can't reuse an inherited name, and two subcommands can't differ only in case.
+- Names are ASCII letters, digits, `-` and `_`, and the tool's own may have dots. Other text is any
+  UTF-8 without tabs or control characters.
+- A usage line calls an option by its letter if it has one, and names it once. The exception is a
+  command with several separate tangles of rules that would multiply to more than six lines. There
+  the extra tangles stay inside the line, as alternatives that may repeat a name.
+- An example may bundle letters, abbreviate names and use `--`. A value that begins with a dash has
+  to be attached, as in `--offset=-5`. Pipes, redirections, variables and wildcards are refused
+  unless they're quoted, and so are hidden options.
+- An abbreviation never ends in `-` or `_`. A name that begins another, as `--color` begins
+  `--color-mode`, has none.
+- "Not with" in the help, and `unless` in the table, include the conflicts that several rules imply
+  together. They're about pairs, so a dead end that takes three options shows only in the usage lines.
+- Help is 80 columns wide unless `--width` says otherwise. A word, a quoted word in an example, or an
+  option with its value in a usage line, overflows if it's too long, and isn't cut. Chinese and
+  Japanese text is cut between characters.
+- A page is named after its command, as in `parcel.carrier.add.html`. `pages` replaces those files
+  and leaves all others, including the page of a command that has since been removed.
