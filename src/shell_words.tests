@@ -12,6 +12,28 @@ test "what a shell would expand or run is refused" {
   expect split(7, text) fails Problem { line: 7, .. }
 }
 
+// The module lists what a shell acts on. This lists the rest, so that the two can't share a slip.
+const plain_punctuation = "#%+,-./:=@]^_}~"
+
+test "each printable character is either plain, or refused until it's quoted" {
+  char = Char(u8(each(33..127)))
+  if char is '\'' | '"' | '\\' { return }
+
+  text = "a{char}b"
+  if char is 'a'..='z' | 'A'..='Z' | '0'..='9' or plain_punctuation.contains("{char}") {
+    expect split(7, text) == [Word { written: text, value: text }]
+  } else {
+    expect split(7, each(text, "{char}", "'a'{char}", "\\a{char}")) fails Problem { line: 7, .. }
+  }
+
+  expect split(7, each("'{text}'", "a\\{char}b")).map(word => word.value) == [text]
+  if char is '$' | '`' | '!' {
+    expect split(7, each("\"{text}\"", "\"'{text}'\"")) fails Problem { line: 7, .. }
+  } else {
+    expect split(7, "\"{text}\"").map(word => word.value) == [text]
+  }
+}
+
 test "an open quote is refused" {
   expect split(7, each("a 'b", `a "b\"`, `a b\`)) fails Problem { line: 7, .. }
 }
