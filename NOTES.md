@@ -36,6 +36,8 @@ SPEC.md is a brief, so these were decided without the owner.
 - An example may bundle letters, abbreviate names and use `--`. A value that begins with a dash has
   to be attached, as in `--offset=-5`. Pipes, redirections, variables and wildcards are refused
   unless they're quoted, and so are hidden options.
+- A word in which a shell would replace `~` with the reader's home folder can be any free value. It's
+  refused where one of a list of choices is needed, even if that list has `~`, until it's quoted.
 - An abbreviation never ends in `-` or `_`. A name that begins another, as `--color` begins
   `--color-mode`, has none.
 - "Not with" in the help, and `unless` in the table, include the conflicts that several rules imply

@@ -61,6 +61,16 @@ test "an example's values and arguments have to fit" {
     == "3: this example has the extra argument 'b'"
 }
 
+test "a ~ that a shell would replace is any value, but never one of the choices" {
+  argument = "argument DIR=~|~/a|a=~|a=b:~|a~"
+  expect refusal([argument, "example: tool ~/a"])
+    .starts_with("3: this example has '<home folder>/a'")
+  expect refusal([argument, "example: tool {each("~", "a=~", "a=b:~")}"]).starts_with("3: ")
+  expect refusal([argument, "example: tool {each("'~'", `\~/a`, "'a=~'", "a~")}"]) == "accepted"
+  expect refusal(["option --dir DIR=~|.", "example: tool --dir=~"]) == "accepted"
+  expect refusal(["argument DIR", "example: tool ~/a"]) == "accepted"
+}
+
 test "an example has to run its own command" {
   expect refusal(["example: other"]) == "2: this example has to begin with `tool`"
   expect refusal(["command a", "  example: tool"]) == "3: this example has to begin with `tool a`"

@@ -10,6 +10,9 @@ pub data Word { written: Text, value: Text }
 const active_unquoted = ascii_set("$`!|&;<>()*?[\{")
 const active_in_double_quotes = ascii_set("$`!")
 
+// Stands for what a shell puts in place of a ~. No choice has a space, so none can match it.
+const home_folder = "<home folder>"
+
 pub fn split(line: Int, text: Str) -> List<Word> {
   var words = List<Word>(), rest = text.trim_start()
   while not rest.is_empty() {
@@ -17,11 +20,24 @@ pub fn split(line: Int, text: Str) -> List<Word> {
     written = rest[..size]
     some([value]) = shlex.split(written)
       else fail problem_at(line, "this example ends inside a quote or an escape")
-    words.push(Word { written, value })
+    words.push(Word {
+      written,
+      value: if names_home(written) { value.replace("~", home_folder) } else { value },
+    })
+
     rest = rest[size..].trim_start()
   }
 
   words
+}
+
+// A shell replaces a ~ that begins a word. Bash also does in a word such as PATH=~/bin:~/lib.
+fn names_home(written: Str) -> Bool {
+  if written.starts_with("~") { return true }
+
+  (name, some(assigned)) = written.cut('=') else return false
+  name.bytes.all(byte => byte.is_letter() or byte.is_digit() or byte is '_' | '+')
+    and (assigned.starts_with("~") or assigned.contains(":~"))
 }
 
 fn first_word_size(line: Int, text: Str) -> Size {
