@@ -1,11 +1,10 @@
 #!/usr/bin/env python3
 """Gives the built program random descriptions, and judges only the text that comes out.
 
-The judge shares nothing with the program. It tries every combination of options, reads the usage
+The judge shares nothing with the program. It takes what's allowed from model.py, reads the usage
 notation itself, and passes the examples through a real shell and Python's getopt.
 """
-import getopt
-import itertools
+import collections
 import os
 import random
 import re
@@ -13,8 +12,9 @@ import shlex
 import shutil
 import subprocess
 
-NAMES = "all allow all-in color colour dry-run dry debug depth force format".split()
-VALUES = ["x", "two words", "it's", "$HOME", "<b>"]
+from model import draw_tool
+
+tried = collections.Counter()
 
 
 def run(*words):
@@ -27,67 +27,11 @@ def output(*words):
     return result.stdout
 
 
-class Tool:
-    """`tool` has some inherited options, and `tool sub` has those and its own."""
-
-    def __init__(self, rng):
-        self.options = ["--" + name for name in rng.sample(NAMES, rng.randint(4, 9))]
-        self.inherited = self.options[: rng.randint(0, 3)]
-        self.hidden = {name for name in self.options if rng.random() < 0.1}
-        self.required = {name for name in self.options if rng.random() < 0.03}
-        self.valued = {name for name in self.options if rng.random() < 0.3}
-        self.visible = set(self.options) - self.hidden
-        self.rules = [
-            ("one-of" if rng.random() < 0.15 else "exclusive", rng.sample(self.options, size))
-            for size in rng.choices([2, 2, 2, 3], k=rng.randint(0, 7))
-        ]
-
-    def allows(self, given):
-        return self.required <= given and all(
-            len(given & set(names)) in ([1] if kind == "one-of" else [0, 1])
-            for kind, names in self.rules
-        )
-
-    def combinations(self, names):
-        sizes = range(len(names) + 1)
-        subsets = (frozenset(s) for n in sizes for s in itertools.combinations(sorted(names), n))
-        return {subset for subset in subsets if self.allows(subset)}
-
-    def declaration(self, name):
-        traits = {"V": self.valued, "hidden": self.hidden, "required": self.required,
-                  "inherited": self.inherited}
-        return " ".join(["option", name] + [word for word in traits if name in traits[word]])
-
-    def save(self, example=None):
-        lines = ["command tool"] + ["  " + self.declaration(name) for name in self.inherited]
-        lines.append("  command sub")
-        lines += ["    " + self.declaration(n) for n in self.options if n not in self.inherited]
-        lines += [f"    {kind} {' '.join(names)}" for kind, names in self.rules]
-        if example:
-            lines.append("    example: " + shlex.join(example))
-        with open("tool", "w") as file:
-            file.write("\n".join(lines))
-
-    def example(self, given, rng):
-        words = ["tool", "sub"]
-        for name in sorted(given):
-            words.append(name[: rng.randint(3, len(name))] if rng.random() < 0.3 else name)
-            if name in self.valued:
-                words.append(rng.choice(VALUES))
-        return words
-
-    def accepts(self, words):
-        longs = [name[2:] + "=" * (name in self.valued) for name in self.options]
-        try:
-            pairs, operands = getopt.gnu_getopt(words[2:], "", longs)
-        except getopt.GetoptError:
-            return False
-        given = {name for name, _ in pairs}
-        # getopt would take the next option as a forgotten value, which an example may not rely on.
-        if any(value.startswith("-") for _, value in pairs):
-            return False
-        is_plain = not operands and len(given) == len(pairs) and given <= self.visible
-        return is_plain and self.allows(given)
+def validate(tool, rng):
+    """Saves the description, and returns the program's exit code for it."""
+    with open("tool", "w") as file:
+        file.write("\n".join(tool.lines(rng)))
+    return run("validate", "tool").returncode
 
 
 def readings(tokens):
@@ -103,73 +47,117 @@ def readings(tokens):
 
 
 def permitted(lines):
+    lines = [line for line in lines if "COMMAND" not in line]
     found = [r for line in lines for r in readings(re.findall(r"[][()|]|--[\w-]+", line))]
     assert all(len(set(reading)) == len(reading) for reading in found)
     return {frozenset(reading) for reading in found}
 
 
-def check_outputs(tool, allowed, example, width):
-    assert permitted(output("usage", "tool", "sub").splitlines()) == allowed
+def check_links(command, pages):
+    """Each link leads to the option or the command that it names, and none is left out."""
+    page = pages[command.title]
+    expected = [(above.name, above.title) for above in command.lineage[:-1]]
+    expected += [(sub.name, sub.title) for sub in command.subcommands]
+    owners = dict.fromkeys(option.owner for option in command.visible())
+    expected += [(owner.title, owner.title) for owner in owners if owner != command]
 
-    screen = output("screen", "tool", "sub", "--width", str(width))
-    assert all(len(row) <= width for row in screen.splitlines())
-    assert permitted(screen.split("\n\n")[1].split("tool sub")[1:]) == allowed
-    assert set(re.findall(r"^  (--[\w-]+)", screen, re.M)) == tool.visible
+    found = []
+    for link, label in re.findall(r'<a href="([^"]*)">(?:<code>)?([^<]*)', page):
+        if link[0] == "#":
+            [term] = re.findall(f'id="{link[1:]}"><code>([^<]*)', page)
+            assert label in term.replace(",", " ").split()
+        else:
+            found.append((label, read_page(link)[0]))
+    assert found == expected
 
-    script = "tool() { printf '%s\\n' tool \"$@\"; }\n" + screen.split("Examples:\n")[1]
-    assert subprocess.check_output(["sh", "-c", script], text=True).splitlines() == example
 
-    shutil.rmtree("site", ignore_errors=True)
-    output("pages", "tool", "--out", "site")
-    with open("site/tool.sub.html") as file:
+def read_page(name):
+    with open("site/" + name) as file:
         page = file.read()
-    assert permitted(re.findall(r"<pre>.*", page.split("<h2>")[1])) == allowed
-    assert set(re.findall(r"<dt[^>]*><code>(--[\w-]+)", page)) == tool.visible
-    for link in re.findall(r'href="([^"]*)"', page):
-        assert f'id="{link[1:]}"' in page if link[0] == "#" else os.path.exists("site/" + link)
+    return re.search("<title>(.*)</title>", page)[1], page
 
-    rows = [row.split("\t") for row in output("completions", "tool").splitlines()]
-    rows = [row for row in rows if row[0] == "tool sub" and row[2] == "option"]
-    assert sorted(row[3] for row in rows) == sorted(tool.visible)
+
+def check_outputs(command, pages, table, width):
+    visible = {option.name for option in command.visible()}
+    sets = [] if command.is_group else command.combinations(command.visible())
+    allowed = {frozenset(option.name for option in given) for given in sets}
+
+    own_line = re.escape(command.title) + r"( [^a-z].*)?"
+    lines = output("usage", "tool", *command.path[1:]).splitlines()
+    assert permitted(line for line in lines if re.fullmatch(own_line, line)) == allowed
+
+    screen = output("screen", "tool", *command.path[1:], "--width", str(width))
+    assert all(len(row) <= width for row in screen.splitlines())
+    assert permitted(re.split(r"\n  (?! )", screen.split("\n\n")[1])[1:]) == allowed
+    assert set(re.findall(r"^  (--[\w-]+)", screen, re.M)) == visible
+
+    for example in command.examples:
+        script = 'printf "%s\\n" ' + screen.split("Examples:\n")[1]
+        passed = subprocess.check_output(["sh", "-c", script], text=True).splitlines()
+        assert passed == shlex.split(example)
+
+    page = pages[command.title]
+    assert permitted(re.findall(r"<pre>.*", page.split("<h2>")[1])) == allowed
+    assert set(re.findall(r"<dt[^>]*><code>(--[\w-]+)", page)) == visible
+    check_links(command, pages)
+
+    rows = [row for row in table if row[0] == command.title and row[2] == "option"]
+    assert sorted(row[3] for row in rows) == sorted(visible)
     for _, _, _, name, _, short, unless, _ in rows:
         companions = set().union(*(given for given in allowed if name in given)) - {name}
-        assert set(unless.split()) == tool.visible - companions
-        assert not short or [other for other in tool.options if other.startswith(short)] == [name]
+        assert set(unless.split()) == visible - companions
+        assert not short or [o.name for o in command.options if o.name.startswith(short)] == [name]
     for text in screen, page:
         assert re.findall(r"abbreviation\s+([\w-]+)", text) == [row[5] for row in rows if row[5]]
 
 
-def check(rng):
-    """Returns whether the description was a good one."""
-    tool = Tool(rng)
-    allowed = tool.combinations(tool.visible)
-    usable = set().union(*tool.combinations(tool.options))
-    is_good = bool(allowed) and set().union(*allowed) == tool.visible and usable == set(tool.options)
-    tool.save()
-    assert run("validate", "tool").returncode == (0 if is_good else 1)
-    if not is_good:
-        return False
-
+def check_examples(tool, command, rng):
+    """Tries a few examples of any options, and leaves the command with a valid one."""
     for _ in range(3):
-        example = tool.example(rng.sample(tool.options, rng.randint(0, 3)), rng)
-        tool.save(example)
-        assert run("validate", "tool").returncode == (0 if tool.accepts(example) else 1)
+        given = rng.sample(command.options, min(rng.randint(0, 3), len(command.options)))
+        example = command.draw_example(given, rng)
+        command.examples = [shlex.join(example)]
+        assert validate(tool, rng) == (0 if command.accepts(example) else 1)
 
-    while True:
-        example = tool.example(rng.choice(sorted(map(sorted, allowed))), rng)
-        if tool.accepts(example):
-            break
-    tool.save(example)
-    check_outputs(tool, allowed, example, rng.randint(40, 100))
-    return True
+    allowed = command.combinations(command.visible())
+    while not command.accepts(example := command.draw_example(rng.choice(allowed), rng)):
+        pass
+    command.examples = [shlex.join(example)]
 
 
-good = 0
+def check(rng):
+    tool = draw_tool(rng)
+    while unusable := next((c for c in tool.tree() if not c.is_usable()), None):
+        assert validate(tool, rng) == 1
+        tried["refusals"] += 1
+        unusable.relax(rng)
+
+    for command in tool.tree():
+        if not command.is_group:
+            check_examples(tool, command, rng)
+
+    assert validate(tool, rng) == 0
+    shutil.rmtree("site", ignore_errors=True)
+    output("pages", "tool", "--out", "site")
+    pages = dict(read_page(name) for name in os.listdir("site"))
+    assert sorted(pages) == sorted(command.title for command in tool.tree())
+    table = [row.split("\t") for row in output("completions", "tool").splitlines()]
+    for command in tool.tree():
+        check_outputs(command, pages, table, rng.randint(40, 100))
+        tried["groups"] += command.is_group
+        tried["commands four deep"] += len(command.path) >= 4
+        tried["rules from two levels up that still have three options"] += any(
+            len(set(members) & set(command.visible())) >= 3
+            for above in command.lineage[:-2]
+            for _, members in above.rules
+        )
+
+
 for seed in range(300):
     try:
-        good += check(random.Random(seed))
-    except AssertionError:
+        check(random.Random(seed))
+    except Exception:
         with open("tool") as description:
             print(f"seed {seed}:\n{description.read()}")
         raise
-assert good > 150, f"only {good} descriptions were good, so little was tested"
+assert min(tried.values()) >= 50, f"too little was tested: {tried}"
