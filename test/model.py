@@ -6,20 +6,51 @@ is never handed down, and what's allowed is found by trying every combination.
 import getopt
 import itertools
 
-LONG_NAMES = "all allow all-in color colour dry-run dry debug depth force format".split()
+LONG_NAMES = "all allow all-in color colour dry-run dry_all dry debug depth format v".split()
+LETTERS = "aAbcdv1xyz"
 COMMAND_NAMES = ["a", "b", "a-b", "html", "tool"]
+CHOICES = ["air", "airmail", "sea", "a=b", "<b>", "é"]
 VALUES = ["x", "two words", "it's", "$HOME", "<b>"]
 
 
+class Value:
+    """A placeholder, which may have choices."""
+
+    def __init__(self, rng, name):
+        self.name = name
+        self.choices = rng.sample(CHOICES, rng.choice([0, 0, 1, 3]))
+        self.declaration = name + ("=" + "|".join(self.choices) if self.choices else "")
+
+    def draw(self, rng):
+        return rng.choice(self.choices or VALUES)
+
+    def fits(self, word):
+        return not self.choices or word in self.choices
+
+
 class Option:
-    def __init__(self, rng, owner, name):
-        self.owner, self.name = owner, name
-        self.value = "V" if rng.random() < 0.3 else None
-        odds = {"inherited": 0.6, "hidden": 0.1, "required": 0.05}
+    def __init__(self, rng, owner, letter, long):
+        self.owner = owner
+        self.names = rng.choice([[letter], [long], [long], [letter, long], [letter, long]])
+        self.name = self.names[-1]
+        self.letter = letter if letter in self.names else ""
+        self.long = long if long in self.names else ""
+        self.value = Value(rng, rng.choice(["V", "H:P"])) if rng.random() < 0.3 else None
+        odds = {"inherited": 0.6, "hidden": 0.1, "required": 0.05, "repeatable": 0.2}
         self.traits = [trait for trait in odds if rng.random() < odds[trait]]
 
+    def declaration(self, rng):
+        words = self.names + ([self.value.declaration] if self.value else []) + self.traits
+        return " ".join(["option"] + rng.sample(words, len(words)))
+
+
+class Argument:
+    def __init__(self, rng, name, is_optional, is_last):
+        self.value = Value(rng, name)
+        self.traits = ["optional"] * is_optional + ["repeatable"] * (is_last and rng.random() < 0.4)
+
     def declaration(self):
-        return " ".join(filter(None, ["option", self.name, self.value, *self.traits]))
+        return " ".join(["argument", self.value.declaration] + self.traits)
 
 
 class Command:
@@ -40,10 +71,11 @@ class Command:
             for option in above.own
             if above.is_group or "inherited" in option.traits
         ]
-        taken = {option.name for option in inherited}
-        free = [name for name in LONG_NAMES if "--" + name not in taken]
+        taken = {name for option in inherited for name in option.names}
         count = rng.randint(0, 9 - len(inherited))
-        self.own = [Option(rng, self, "--" + name) for name in rng.sample(free, count)]
+        letters = rng.sample(["-" + x for x in LETTERS if "-" + x not in taken], count)
+        longs = rng.sample(["--" + x for x in LONG_NAMES if "--" + x not in taken], count)
+        self.own = [Option(rng, self, *names) for names in zip(letters, longs)]
         self.options = self.own + inherited
 
         sizes = rng.choices([2, 2, 2, 2, 3, 3, 4], k=rng.randint(0, 3 if depth else 7))
@@ -51,6 +83,12 @@ class Command:
             ("one-of" if rng.random() < 0.2 else "exclusive", rng.sample(self.options, size))
             for size in sizes
             if size <= len(self.options)
+        ]
+
+        count = 0 if depth else rng.randint(0, 3)
+        required = rng.randint(0, count)
+        self.arguments = [
+            Argument(rng, f"ARG{at}", at >= required, at == count - 1) for at in range(count)
         ]
 
         names = rng.sample(COMMAND_NAMES, rng.choice([1, 1, 2]) if depth else 0)
@@ -96,8 +134,12 @@ class Command:
     def lines(self, rng):
         """Writes the description, with the different kinds of entry mixed in any order."""
         kinds = [
-            [[option.declaration()] for option in self.own],
-            [[" ".join([kind] + [o.name for o in members])] for kind, members in self.rules],
+            [[option.declaration(rng)] for option in self.own],
+            [[argument.declaration()] for argument in self.arguments],
+            [
+                [" ".join([kind] + [rng.choice(option.names) for option in members])]
+                for kind, members in self.rules
+            ],
             [["example: " + text] for text in self.examples],
             [sub.lines(rng) for sub in self.subcommands],
         ]
@@ -107,26 +149,55 @@ class Command:
         heading = f"{'group' if self.is_group else 'command'} {self.name}"
         return [heading] + ["  " + line for line in body]
 
+    def operand_counts(self):
+        """How many operands it takes, where a repeatable argument is given twice at most."""
+        fewest = sum("optional" not in argument.traits for argument in self.arguments)
+        most = sum(1 + ("repeatable" in argument.traits) for argument in self.arguments)
+        return range(fewest, most + 1)
+
+    def argument_at(self, at):
+        return self.arguments[min(at, len(self.arguments) - 1)]
+
+    def abbreviation(self, option):
+        for size in range(3, len(option.long)):
+            typed = option.long[:size]
+            matched = [other for other in self.options if other.long.startswith(typed)]
+            if matched == [option] and typed[-1] not in "-_":
+                return typed
+        return ""
+
     def draw_example(self, given, rng):
         words = list(self.path)
         for option in self.options:
             if option in given:
-                size = rng.randint(3, len(option.name)) if rng.random() < 0.3 else None
-                words += [option.name[:size]] + [rng.choice(VALUES)] * bool(option.value)
-        return words
+                size = rng.randint(3, 9) if rng.random() < 0.3 else None
+                words.append(rng.choice(option.names)[:size])
+                words += [option.value.draw(rng)] if option.value else []
+        count = rng.choice(self.operand_counts())
+        return words + [self.argument_at(at).value.draw(rng) for at in range(count)]
 
     def accepts(self, words):
-        longs = [option.name[2:] + "=" * bool(option.value) for option in self.options]
+        letters = "".join(o.letter[1] + ":" * bool(o.value) for o in self.options if o.letter)
+        longs = [o.long[2:] + "=" * bool(o.value) for o in self.options if o.long]
         try:
-            pairs, operands = getopt.gnu_getopt(words[len(self.path) :], "", longs)
+            pairs, operands = getopt.gnu_getopt(words[len(self.path) :], letters, longs)
         except getopt.GetoptError:
             return False
         # getopt would take the next option as a forgotten value, which an example may not rely on.
         if any(value.startswith("-") for _, value in pairs):
             return False
-        given = {o for o in self.options for name, _ in pairs if name == o.name}
-        is_plain = not operands and len(given) == len(pairs)
-        return is_plain and given in self.combinations(self.visible())
+
+        uses = [(o, value) for o in self.options for name, value in pairs if name in o.names]
+        given = [option for option, _ in uses]
+        has_no_limit = any("repeatable" in argument.traits for argument in self.arguments)
+        return (
+            set(given) in self.combinations(self.visible())
+            and all(given.count(option) == 1 or "repeatable" in option.traits for option in given)
+            and all(option.value.fits(value) for option, value in uses if option.value)
+            and len(operands) >= self.operand_counts()[0]
+            and (has_no_limit or len(operands) <= len(self.arguments))
+            and all(self.argument_at(at).value.fits(word) for at, word in enumerate(operands))
+        )
 
 
 def draw_tool(rng):

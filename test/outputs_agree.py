@@ -5,6 +5,8 @@ The judge shares nothing with the program. It takes what's allowed from model.py
 notation itself, and passes the examples through a real shell and Python's getopt.
 """
 import collections
+import html
+import itertools
 import os
 import random
 import re
@@ -35,22 +37,133 @@ def validate(tool, rng):
 
 
 def readings(tokens):
-    """Consumes tokens up to a closing bracket, and returns each list of options that they permit."""
+    """Consumes tokens up to a closing bracket, and returns each list of words that they permit.
+
+    What's followed by dots is given once or twice.
+    """
     finished, current = [], [[]]
     while tokens and (token := tokens.pop(0)) not in "])":
         if token == "|":
             finished, current = finished + current, [[]]
             continue
         more = readings(tokens) + [[]] * (token == "[") if token in "[(" else [[token]]
+        if tokens[:1] == ["..."]:
+            tokens.pop(0)
+            more += [a + b for a in more for b in more if a and b]
         current = [a + b for a in current for b in more]
     return finished + current
 
 
-def permitted(lines):
-    lines = [line for line in lines if "COMMAND" not in line]
-    found = [r for line in lines for r in readings(re.findall(r"[][()|]|--[\w-]+", line))]
-    assert all(len(set(reading)) == len(reading) for reading in found)
-    return {frozenset(reading) for reading in found}
+def permitted(line):
+    """Returns each command line as its sorted options, each with its value, and its operands."""
+    for words in readings(re.findall(r"[][()|]|\.\.\.|[^][()|. ]+", line)):
+        pieces = re.findall(r"-\S+(?: (?!ARG)[A-Z]\S*)?|\S+", " ".join(words))
+        options = sorted(piece for piece in pieces if piece[0] == "-")
+        yield (*options, *(piece for piece in pieces if piece[0] != "-"))
+
+
+def with_value(name, option):
+    return f"{name} {option.value.name}" if option.value else name
+
+
+def command_lines(command, allowed):
+    """Returns what the description allows, in the same form as `permitted`."""
+    for given, count in itertools.product(allowed, command.operand_counts()):
+        operands = [command.argument_at(at).value.name for at in range(count)]
+        once = [with_value(option.names[0], option) for option in given]
+        again = [[[], [use]][: 1 + ("repeatable" in o.traits)] for o, use in zip(given, once)]
+        for repeats in itertools.product(*again):
+            yield (*sorted(sum(repeats, once)), *operands)
+
+
+def check_usage(command, allowed):
+    """Returns the command's usage lines, which permit all that's allowed and nothing else."""
+    own_line = re.escape(command.title) + r"( [^a-z].*)?"
+    lines = output("usage", "tool", *command.path[1:]).splitlines()
+    lines = [line for line in lines if re.fullmatch(own_line, line)]
+    tails = [line[len(command.title) :] for line in lines]
+    if command.subcommands:
+        assert tails.pop() == " COMMAND ..."
+    found = {reading for tail in tails for reading in permitted(tail)}
+    assert found == set(command_lines(command, allowed))
+    tried["commands with split lines"] += len(tails) > 1
+    return lines
+
+
+def excluded_by(option, command, allowed):
+    companions = set().union(*(given for given in allowed if option in given))
+    return [other.name for other in command.visible() if other not in companions]
+
+
+def value_notes(value):
+    return ["one of " + ", ".join(value.choices)] if value and value.choices else []
+
+
+def item_lists(command, allowed):
+    """Returns the lists on a screen or a page, by their headings. An item is (label, notes)."""
+    lists = collections.defaultdict(list)
+    for sub in command.subcommands:
+        lists["Commands"].append((sub.name, []))
+    for argument in command.arguments:
+        label = argument.value.name + "..." * ("repeatable" in argument.traits)
+        notes = ["optional"] * ("optional" in argument.traits) + value_notes(argument.value)
+        lists["Arguments"].append((label, notes))
+    for option in command.visible():
+        short, excluded = command.abbreviation(option), excluded_by(option, command, allowed)
+        notes = ["required"] * all(option in given for given in allowed)
+        notes += ["repeatable"] * ("repeatable" in option.traits) + value_notes(option.value)
+        notes += ["abbreviation " + short] * bool(short)
+        notes += ["not with " + ", ".join(excluded)] * bool(excluded)
+        heading = "Options" if option.owner == command else "Options from " + option.owner.title
+        lists[heading].append((with_value(", ".join(option.names), option), notes))
+    return lists
+
+
+def check_screen(command, usage, lists, width):
+    screen = output("screen", "tool", *command.path[1:], "--width", str(width))
+    assert all(len(row) <= width for row in screen.splitlines())
+
+    expected = [command.title, "Usage:", *usage]
+    for heading, items in lists.items():
+        expected.append(heading + ":")
+        for label, notes in items:
+            expected += [label] + [f"({'; '.join(notes)})"] * bool(notes)
+    text, _, examples = screen.partition("Examples:\n")
+    assert text.split() == " ".join(expected).split()
+
+    for example in command.examples:
+        passed = subprocess.check_output(["sh", "-c", 'printf "%s\\n" ' + examples], text=True)
+        assert passed.splitlines() == shlex.split(example)
+
+
+def check_page(command, usage, lists, page):
+    expected = [command.title, "Usage", *usage]
+    for heading, items in lists.items():
+        expected.append(heading)
+        for label, notes in items:
+            expected += [label, "; ".join(notes).replace("; not with", " not with")]
+    expected += ["Examples"] * bool(command.examples) + command.examples
+    text = html.unescape(re.sub("<[^>]*>", "", page.split("<body>")[1]))
+    assert text.split() == " ".join(expected).split()
+
+
+def value_rows(when, value):
+    kind = "choice" if value.choices else "placeholder"
+    return [[when, kind, word, "", "", "", ""] for word in value.choices or [value.name]]
+
+
+def check_table(command, allowed, table):
+    expected = [["first", "command", sub.name, "", "", "", ""] for sub in command.subcommands]
+    for option in command.visible():
+        unless = [option.name] * ("repeatable" not in option.traits)
+        unless += excluded_by(option, command, allowed)
+        spellings = [option.name, option.letter, command.abbreviation(option)]
+        expected.append(["any", "option", *spellings, " ".join(unless), ""])
+        expected += value_rows(option.name, option.value) if option.value else []
+    for at, argument in enumerate(command.arguments):
+        when = str(at + 1) + "+" * ("repeatable" in argument.traits)
+        expected += value_rows(when, argument.value)
+    assert [row[1:] for row in table if row[0] == command.title] == expected
 
 
 def check_links(command, pages):
@@ -75,40 +188,6 @@ def read_page(name):
     with open("site/" + name) as file:
         page = file.read()
     return re.search("<title>(.*)</title>", page)[1], page
-
-
-def check_outputs(command, pages, table, width):
-    visible = {option.name for option in command.visible()}
-    sets = [] if command.is_group else command.combinations(command.visible())
-    allowed = {frozenset(option.name for option in given) for given in sets}
-
-    own_line = re.escape(command.title) + r"( [^a-z].*)?"
-    lines = output("usage", "tool", *command.path[1:]).splitlines()
-    assert permitted(line for line in lines if re.fullmatch(own_line, line)) == allowed
-
-    screen = output("screen", "tool", *command.path[1:], "--width", str(width))
-    assert all(len(row) <= width for row in screen.splitlines())
-    assert permitted(re.split(r"\n  (?! )", screen.split("\n\n")[1])[1:]) == allowed
-    assert set(re.findall(r"^  (--[\w-]+)", screen, re.M)) == visible
-
-    for example in command.examples:
-        script = 'printf "%s\\n" ' + screen.split("Examples:\n")[1]
-        passed = subprocess.check_output(["sh", "-c", script], text=True).splitlines()
-        assert passed == shlex.split(example)
-
-    page = pages[command.title]
-    assert permitted(re.findall(r"<pre>.*", page.split("<h2>")[1])) == allowed
-    assert set(re.findall(r"<dt[^>]*><code>(--[\w-]+)", page)) == visible
-    check_links(command, pages)
-
-    rows = [row for row in table if row[0] == command.title and row[2] == "option"]
-    assert sorted(row[3] for row in rows) == sorted(visible)
-    for _, _, _, name, _, short, unless, _ in rows:
-        companions = set().union(*(given for given in allowed if name in given)) - {name}
-        assert set(unless.split()) == visible - companions
-        assert not short or [o.name for o in command.options if o.name.startswith(short)] == [name]
-    for text in screen, page:
-        assert re.findall(r"abbreviation\s+([\w-]+)", text) == [row[5] for row in rows if row[5]]
 
 
 def check_examples(tool, command, rng):
@@ -143,7 +222,12 @@ def check(rng):
     assert sorted(pages) == sorted(command.title for command in tool.tree())
     table = [row.split("\t") for row in output("completions", "tool").splitlines()]
     for command in tool.tree():
-        check_outputs(command, pages, table, rng.randint(40, 100))
+        allowed = [] if command.is_group else command.combinations(command.visible())
+        usage, lists = check_usage(command, allowed), item_lists(command, allowed)
+        check_screen(command, usage, lists, rng.randint(40, 100))
+        check_page(command, usage, lists, pages[command.title])
+        check_links(command, pages)
+        check_table(command, allowed, table)
         tried["groups"] += command.is_group
         tried["commands four deep"] += len(command.path) >= 4
         tried["rules from two levels up that still have three options"] += any(
