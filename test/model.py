@@ -5,12 +5,17 @@ is never handed down, and what's allowed is found by trying every combination.
 """
 import getopt
 import itertools
+import re
 
 LONG_NAMES = "all allow all-in color colour dry-run dry_all dry debug depth format v".split()
 LETTERS = "aAbcdv1xyz"
 COMMAND_NAMES = ["a", "b", "a-b", "html", "tool"]
-CHOICES = ["air", "airmail", "sea", "a=b", "<b>", "é"]
-VALUES = ["x", "two words", "it's", "$HOME", "<b>"]
+CHOICES = ["air", "airmail", "sea", "a=b", "<b>", "é", "~", "a=~", "?", "[x]", "a\\b"]
+VALUES = ["x", "two words", "it's", "$HOME", "<b>", "", "-", "-5", '"', "#1", "*", "{a,b}", "~/x"]
+
+
+class WholeWord(str):
+    """A word of a command line. A value that getopt cuts out of one is a plain str."""
 
 
 class Value:
@@ -167,24 +172,43 @@ class Command:
         return ""
 
     def draw_example(self, given, rng):
-        words = list(self.path)
-        for option in self.options:
-            if option in given:
-                size = rng.randint(3, 9) if rng.random() < 0.3 else None
-                words.append(rng.choice(option.names)[:size])
-                words += [option.value.draw(rng)] if option.value else []
+        """Spells these options and some operands in any of getopt's ways, not all of them valid."""
+        words = []
+        for option in rng.sample(given, len(given)):
+            name = rng.choice(option.names)[: rng.randint(3, 9) if rng.random() < 0.3 else None]
+            value = [option.value.draw(rng)] if option.value else []
+            if value and rng.random() < 0.5:
+                name += "=" * (len(name) > 2) + value.pop()
+            if words and re.fullmatch(r"-\w+", words[-1]) and name[1] != "-" and rng.random() < 0.7:
+                name = words.pop() + name[1:]
+            words += [name] + value
+
         count = rng.choice(self.operand_counts())
-        return words + [self.argument_at(at).value.draw(rng) for at in range(count)]
+        operands = [self.argument_at(at).value.draw(rng) for at in range(count)]
+        cut = rng.randint(0, count)
+        return self.path + operands[:cut] + words + ["--"] * (rng.random() < 0.2) + operands[cut:]
+
+    def valid_example(self, rng):
+        allowed = self.combinations(self.visible())
+        while True:
+            chosen = rng.choice(allowed)
+            given = [option for option in self.options if option in chosen]
+            given += [o for o in given if "repeatable" in o.traits and rng.random() < 0.5]
+            if self.accepts(words := self.draw_example(given, rng)):
+                return words
 
     def accepts(self, words):
         letters = "".join(o.letter[1] + ":" * bool(o.value) for o in self.options if o.letter)
         longs = [o.long[2:] + "=" * bool(o.value) for o in self.options if o.long]
+        if words[: len(self.path)] != self.path:
+            return False
+        rest = [WholeWord(word) for word in words[len(self.path) :]]
         try:
-            pairs, operands = getopt.gnu_getopt(words[len(self.path) :], letters, longs)
+            pairs, operands = getopt.gnu_getopt(rest, letters, longs)
         except getopt.GetoptError:
             return False
         # getopt would take the next option as a forgotten value, which an example may not rely on.
-        if any(value.startswith("-") for _, value in pairs):
+        if any(isinstance(value, WholeWord) and re.match("-.", value) for _, value in pairs):
             return False
 
         uses = [(o, value) for o in self.options for name, value in pairs if name in o.names]

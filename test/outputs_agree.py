@@ -2,38 +2,18 @@
 """Gives the built program random descriptions, and judges only the text that comes out.
 
 The judge shares nothing with the program. It takes what's allowed from model.py, reads the usage
-notation itself, and passes the examples through a real shell and Python's getopt.
+notation itself, and passes the printed examples through a real shell.
 """
 import collections
 import html
 import itertools
 import os
-import random
 import re
 import shlex
 import shutil
 import subprocess
 
-from model import draw_tool
-
-tried = collections.Counter()
-
-
-def run(*words):
-    return subprocess.run([os.environ["PROGRAM"], *words], capture_output=True, text=True)
-
-
-def output(*words):
-    result = run(*words)
-    assert (result.returncode, result.stderr) == (0, ""), result
-    return result.stdout
-
-
-def validate(tool, rng):
-    """Saves the description, and returns the program's exit code for it."""
-    with open("tool", "w") as file:
-        file.write("\n".join(tool.lines(rng)))
-    return run("validate", "tool").returncode
+from program import for_each_tool, output, tried, validate
 
 
 def readings(tokens):
@@ -190,30 +170,10 @@ def read_page(name):
     return re.search("<title>(.*)</title>", page)[1], page
 
 
-def check_examples(tool, command, rng):
-    """Tries a few examples of any options, and leaves the command with a valid one."""
-    for _ in range(3):
-        given = rng.sample(command.options, min(rng.randint(0, 3), len(command.options)))
-        example = command.draw_example(given, rng)
-        command.examples = [shlex.join(example)]
-        assert validate(tool, rng) == (0 if command.accepts(example) else 1)
-
-    allowed = command.combinations(command.visible())
-    while not command.accepts(example := command.draw_example(rng.choice(allowed), rng)):
-        pass
-    command.examples = [shlex.join(example)]
-
-
-def check(rng):
-    tool = draw_tool(rng)
-    while unusable := next((c for c in tool.tree() if not c.is_usable()), None):
-        assert validate(tool, rng) == 1
-        tried["refusals"] += 1
-        unusable.relax(rng)
-
+def check(tool, rng):
     for command in tool.tree():
         if not command.is_group:
-            check_examples(tool, command, rng)
+            command.examples = [shlex.join(command.valid_example(rng))]
 
     assert validate(tool, rng) == 0
     shutil.rmtree("site", ignore_errors=True)
@@ -237,11 +197,4 @@ def check(rng):
         )
 
 
-for seed in range(300):
-    try:
-        check(random.Random(seed))
-    except Exception:
-        with open("tool") as description:
-            print(f"seed {seed}:\n{description.read()}")
-        raise
-assert min(tried.values()) >= 50, f"too little was tested: {tried}"
+for_each_tool(check)
