@@ -36,7 +36,7 @@ def damaged(words, command, rng):
 
 
 def is_accepted(tool, command, text, rng):
-    command.examples = [text]
+    command.examples = [("", text)]
     code = validate(tool, rng)
     command.examples = []
     assert code in (0, 1)

@@ -12,6 +12,15 @@ LETTERS = "aAbcdv1xyz"
 COMMAND_NAMES = ["a", "b", "a-b", "html", "tool"]
 CHOICES = ["air", "airmail", "sea", "a=b", "<b>", "é", "~", "a=~", "?", "[x]", "a\\b"]
 VALUES = ["x", "two words", "it's", "$HOME", "<b>", "", "-", "-5", '"', "#1", "*", "{a,b}", "~/x"]
+WORDS = "a the parcel déjà --dry-run note: <b> &amp; it's $HOME # | \\ (aside)".split()
+
+
+def draw_text(rng):
+    return " ".join(rng.choices(WORDS, k=rng.choice([0, 1, 3, 20])))
+
+
+def entry(head, text):
+    return f"{head}: {text}" if text else head
 
 
 class WholeWord(str):
@@ -35,7 +44,7 @@ class Value:
 
 class Option:
     def __init__(self, rng, owner, letter, long):
-        self.owner = owner
+        self.owner, self.summary = owner, draw_text(rng)
         self.names = rng.choice([[letter], [long], [long], [letter, long], [letter, long]])
         self.name = self.names[-1]
         self.letter = letter if letter in self.names else ""
@@ -46,16 +55,16 @@ class Option:
 
     def declaration(self, rng):
         words = self.names + ([self.value.declaration] if self.value else []) + self.traits
-        return " ".join(["option"] + rng.sample(words, len(words)))
+        return entry(" ".join(["option"] + rng.sample(words, len(words))), self.summary)
 
 
 class Argument:
     def __init__(self, rng, name, is_optional, is_last):
-        self.value = Value(rng, name)
+        self.value, self.summary = Value(rng, name), draw_text(rng)
         self.traits = ["optional"] * is_optional + ["repeatable"] * (is_last and rng.random() < 0.4)
 
     def declaration(self):
-        return " ".join(["argument", self.value.declaration] + self.traits)
+        return entry(" ".join(["argument", self.value.declaration] + self.traits), self.summary)
 
 
 class Command:
@@ -67,7 +76,9 @@ class Command:
         self.path = [command.name for command in self.lineage]
         self.title = " ".join(self.path)
         self.is_group = depth > 0 and rng.random() < 0.3
-        self.examples = []
+        self.summary = draw_text(rng)
+        self.about = [text for _ in range(2) if (text := draw_text(rng))]
+        self.examples = []  # Each is a caption and a command line.
 
         # A name from above is free again if its option isn't inherited.
         inherited = [
@@ -145,13 +156,14 @@ class Command:
                 [" ".join([kind] + [rng.choice(option.names) for option in members])]
                 for kind, members in self.rules
             ],
-            [["example: " + text] for text in self.examples],
+            [["about: " + text.replace(" the ", "\n| the ")] for text in self.about],
+            [[f"example {caption}: {text}"] for caption, text in self.examples],
             [sub.lines(rng) for sub in self.subcommands],
         ]
         turns = [entries for entries in kinds for _ in entries]
         rng.shuffle(turns)
         body = [line for entries in turns for line in entries.pop(0)]
-        heading = f"{'group' if self.is_group else 'command'} {self.name}"
+        heading = entry(f"{'group' if self.is_group else 'command'} {self.name}", self.summary)
         return [heading] + ["  " + line for line in body]
 
     def operand_counts(self):

@@ -13,6 +13,7 @@ import shlex
 import shutil
 import subprocess
 
+from model import draw_text
 from program import for_each_tool, output, tried, validate
 
 
@@ -80,14 +81,14 @@ def value_notes(value):
 
 
 def item_lists(command, allowed):
-    """Returns the lists on a screen or a page, by their headings. An item is (label, notes)."""
+    """Returns the lists on a screen or a page by their headings, as (label, summary, notes)."""
     lists = collections.defaultdict(list)
     for sub in command.subcommands:
-        lists["Commands"].append((sub.name, []))
+        lists["Commands"].append((sub.name, sub.summary, []))
     for argument in command.arguments:
         label = argument.value.name + "..." * ("repeatable" in argument.traits)
         notes = ["optional"] * ("optional" in argument.traits) + value_notes(argument.value)
-        lists["Arguments"].append((label, notes))
+        lists["Arguments"].append((label, argument.summary, notes))
     for option in command.visible():
         short, excluded = command.abbreviation(option), excluded_by(option, command, allowed)
         notes = ["required"] * all(option in given for given in allowed)
@@ -95,54 +96,60 @@ def item_lists(command, allowed):
         notes += ["abbreviation " + short] * bool(short)
         notes += ["not with " + ", ".join(excluded)] * bool(excluded)
         heading = "Options" if option.owner == command else "Options from " + option.owner.title
-        lists[heading].append((with_value(", ".join(option.names), option), notes))
+        lists[heading].append((with_value(", ".join(option.names), option), option.summary, notes))
     return lists
 
 
 def check_screen(command, usage, lists, width):
+    """At any width, the screen has every word in order, and its examples can be pasted."""
     screen = output("screen", "tool", *command.path[1:], "--width", str(width))
-    assert all(len(row) <= width for row in screen.splitlines())
+    assert all(len(row) <= width for row in screen.splitlines()) or width < 40
 
-    expected = [command.title, "Usage:", *usage]
+    expected = [command.title] + ["-", command.summary] * bool(command.summary)
+    expected += ["Usage:", *usage, *command.about]
     for heading, items in lists.items():
         expected.append(heading + ":")
-        for label, notes in items:
-            expected += [label] + [f"({'; '.join(notes)})"] * bool(notes)
+        for label, summary, notes in items:
+            expected += [label, summary] + [f"({'; '.join(notes)})"] * bool(notes)
     text, _, examples = screen.partition("Examples:\n")
     assert text.split() == " ".join(expected).split()
 
-    for example in command.examples:
-        passed = subprocess.check_output(["sh", "-c", 'printf "%s\\n" ' + examples], text=True)
+    blocks = examples.split("\n\n") if examples else []
+    for block, (caption, example) in zip(blocks, command.examples, strict=True):
+        assert " ".join(re.findall(r"^  # (.*)", block, re.M)) == caption
+        script = re.sub(r"^  (?![ #])", 'printf "%s\\\\n" ', block, flags=re.M)
+        passed = subprocess.check_output(["sh", "-c", script], text=True)
         assert passed.splitlines() == shlex.split(example)
 
 
 def check_page(command, usage, lists, page):
-    expected = [command.title, "Usage", *usage]
+    expected = [command.title, command.summary, "Usage", *usage]
+    expected += ["Description"] * bool(command.about) + command.about
     for heading, items in lists.items():
         expected.append(heading)
-        for label, notes in items:
-            expected += [label, "; ".join(notes).replace("; not with", " not with")]
-    expected += ["Examples"] * bool(command.examples) + command.examples
+        for label, summary, notes in items:
+            expected += [label, summary, "; ".join(notes).replace("; not with", " not with")]
+    expected += ["Examples"] * bool(command.examples) + list(map(" ".join, command.examples))
     text = html.unescape(re.sub("<[^>]*>", "", page.split("<body>")[1]))
     assert text.split() == " ".join(expected).split()
 
 
-def value_rows(when, value):
+def value_rows(when, value, summary):
     kind = "choice" if value.choices else "placeholder"
-    return [[when, kind, word, "", "", "", ""] for word in value.choices or [value.name]]
+    return [[when, kind, word, "", "", "", summary] for word in value.choices or [value.name]]
 
 
 def check_table(command, allowed, table):
-    expected = [["first", "command", sub.name, "", "", "", ""] for sub in command.subcommands]
+    expected = [["first", "command", s.name, "", "", "", s.summary] for s in command.subcommands]
     for option in command.visible():
         unless = [option.name] * ("repeatable" not in option.traits)
         unless += excluded_by(option, command, allowed)
         spellings = [option.name, option.letter, command.abbreviation(option)]
-        expected.append(["any", "option", *spellings, " ".join(unless), ""])
-        expected += value_rows(option.name, option.value) if option.value else []
+        expected.append(["any", "option", *spellings, " ".join(unless), option.summary])
+        expected += value_rows(option.name, option.value, option.summary) if option.value else []
     for at, argument in enumerate(command.arguments):
         when = str(at + 1) + "+" * ("repeatable" in argument.traits)
-        expected += value_rows(when, argument.value)
+        expected += value_rows(when, argument.value, argument.summary)
     assert [row[1:] for row in table if row[0] == command.title] == expected
 
 
@@ -172,8 +179,9 @@ def read_page(name):
 
 def check(tool, rng):
     for command in tool.tree():
-        if not command.is_group:
-            command.examples = [shlex.join(command.valid_example(rng))]
+        for _ in range(0 if command.is_group else rng.randint(1, 2)):
+            caption = draw_text(rng).replace(":", "")
+            command.examples.append((caption, shlex.join(command.valid_example(rng))))
 
     assert validate(tool, rng) == 0
     shutil.rmtree("site", ignore_errors=True)
@@ -184,7 +192,8 @@ def check(tool, rng):
     for command in tool.tree():
         allowed = [] if command.is_group else command.combinations(command.visible())
         usage, lists = check_usage(command, allowed), item_lists(command, allowed)
-        check_screen(command, usage, lists, rng.randint(40, 100))
+        for width in rng.randint(1, 39), rng.randint(40, 100):
+            check_screen(command, usage, lists, width)
         check_page(command, usage, lists, pages[command.title])
         check_links(command, pages)
         check_table(command, allowed, table)
