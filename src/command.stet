@@ -5,7 +5,7 @@ import ./shell_words { Word }
 pub data Command {
   line: Int,
   path: List<Text>,  // The words that run it, beginning with the tool's name.
-  is_group: Bool,    // A group only holds subcommands. It can't be run, so it has no options.
+  is_group: Bool,    // A group can't be run. Its options and rules are there for its subcommands.
   summary: Text,
   about: List<Text> = [],
   options: List<Option> = [],  // Its own come first, and then those that it inherits.

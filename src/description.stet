@@ -1,13 +1,11 @@
-// Turns a description into a tree of commands, and hands inherited options and rules down it.
+// Turns a description into a tree of commands.
 import ./command { Argument, Command, Example, Option }
 import ./declarations { is_name, parse_argument, parse_option }
+import ./inheritance { Inheritance, inherit, inheritance_from }
 import ./outline { Entry }
 import ./problem { problem_at }
 import ./rules { Rule }
 import ./shell_words
-
-// What a command gets from those above it. The rules refer to positions in this list of options.
-type Inheritance { path: List<Text> = [], options: List<Option> = [], rules: List<Rule> = [] }
 
 pub fn parse(source: [u8]) -> Command {
   root = outline.parse(source)
@@ -52,11 +50,6 @@ fn parse_command(entry: Entry, inherited: Inheritance) -> Command {
   }
 
   check_subcommands(command)
-  if command.is_group {
-    command.options.clear()
-    command.rules.clear()
-  }
-
   command
 }
 
@@ -123,36 +116,6 @@ fn add_argument(edit arguments: List<Argument>, take argument: Argument) {
   }
 
   arguments.push(argument)
-}
-
-fn inherit(edit command: Command, inherited: Inheritance) {
-  own_count = command.options.size
-  command.options.extend(inherited.options)
-  for rule in inherited.rules {
-    command.rules.push(Rule { ..rule, options: rule.options.map(at => own_count + at) })
-  }
-}
-
-// Inherited options still exclude each other in a subcommand. One of them is only required there if
-// the whole choice was inherited, since the parent could have been satisfied by another.
-fn inheritance_from(command: Command) -> Inheritance {
-  var inheritance = Inheritance { path: command.path }, new_positions = Map<Size, Size>()
-  for at, option in command.options {
-    if option.is_inherited {
-      new_positions[at] = inheritance.options.size
-      inheritance.options.push(option)
-    }
-  }
-
-  for rule in command.rules {
-    options = rule.options.filter_map(at => new_positions.get(at))
-    is_required = rule.is_required and options.size == rule.options.size
-    if is_required or options.size > 1 {
-      inheritance.rules.push(Rule { line: rule.line, options, is_required })
-    }
-  }
-
-  inheritance
 }
 
 // Fails if two options share a name.

@@ -1,5 +1,6 @@
 import ./command { Value }
 import ./fixtures { refusal }
+import ./page
 
 fn Command.option_names(self) -> Text { @options.map(option => option.name()).join(" ") }
 
@@ -28,8 +29,9 @@ test "an inherited option reaches every level below, wherever it's declared" {
 }
 
 test "a group's options belong to its commands" {
-  tool = parse("group mkfs.ext4\n  option -v\n  command make")
-  expect tool.option_names() == "" and tool.subcommands[0].option_names() == "-v"
+  pages = page.pages_of(parse("group mkfs.ext4\n  option -v\n  command make"))
+  expect pages[0].options.is_empty()
+  expect pages[1].options.map(listing => listing.option.name()) == ["-v"]
 }
 
 test "a name means one thing" {

@@ -56,7 +56,14 @@ pub fn pages_of(command: Command) -> List<Page> {
 }
 
 fn page_of(command: Command) -> Page {
-  claim if succeeds { lists_visible_options(command, result.options) }
+  claim if succeeds {
+    if command.is_group {
+      result.options.is_empty()
+    } else {
+      lists_visible_options(command, result.options)
+    }
+  }
+
   claim if succeeds {
     every example in result.examples { check_example(command, example) returned _ }
   }
@@ -74,7 +81,7 @@ fn page_of(command: Command) -> Page {
       summary: sub.summary,
     }),
     arguments: command.arguments,
-    options: listings(command, patterns),
+    options: if command.is_group { [] } else { listings(command, patterns) },
     examples: command.examples,
   }
 }
