@@ -1,13 +1,59 @@
 // Turns a description into a tree of commands.
 import ./command { Argument, Command, Example, Option }
 import ./declarations { is_name, parse_argument, parse_option }
-import ./inheritance { Inheritance, inherit, inheritance_from }
+import ./inheritance {
+  Inheritance, demands, ends_with, extends, inherit, inheritance_from, inherits_throughout,
+}
 import ./outline { Entry }
 import ./problem { problem_at }
 import ./rules { Rule }
 import ./shell_words
 
+spec fn is_named(option: Option, name: [u8]) -> Bool {
+  (option.short is some(short) and short.bytes == name)
+    or (option.long is some(long) and long.bytes == name)
+}
+
+// Whether the rule is about just the options that the entry names.
+spec fn is_written_in(entry: Entry, rule: Rule, options: [Option]) -> Bool {
+  names = entry.head.word_list()
+  rule.is_required == (entry.keyword == "one-of")
+    and rule.options.size == names.size
+    and every index, at in rule.options {
+      at < options.size and is_named(options[at], names[index])
+    }
+}
+
+spec fn has_written_rules(command: Command, entry: Entry) -> Bool {
+  every child in entry.children {
+    if child.keyword == "exclusive" or child.keyword == "one-of" {
+      any rule in command.rules { is_written_in(child, rule, command.options) }
+    }
+  }
+}
+
+spec fn demands_required_options(rules: [Rule], options: [Option]) -> Bool {
+  every option in options {
+    if option.is_required { demands(rules, options, [option]) }
+  }
+}
+
+// Whether there's a command for each one that's written here, with each rule that's written for it.
+spec fn follows_text(command: Command, entry: Entry) -> Bool {
+  written = entry.children.filter(child => child.keyword == "command" or child.keyword == "group")
+  has_written_rules(command, entry)
+    and demands_required_options(command.rules, command.options)
+    and command.subcommands.size == written.size
+    and every at, subcommand in command.subcommands { follows_text(subcommand, written[at]) }
+}
+
 pub fn parse(source: [u8]) -> Command {
+  claim if succeeds {
+    outline.parse(source) returns root and follows_text(result, root)
+  }
+
+  claim if succeeds { inherits_throughout(result) }
+
   root = outline.parse(source)
   if not is_command(root) {
     fail problem_at(root.line, "a description begins with `command NAME` or `group NAME`")
@@ -21,6 +67,33 @@ fn is_command(entry: Entry) -> Bool { entry.keyword == "command" or entry.keywor
 fn is_rule(entry: Entry) -> Bool { entry.keyword == "exclusive" or entry.keyword == "one-of" }
 
 fn parse_command(entry: Entry, inherited: Inheritance) -> Command {
+  proved require demands_required_options(inherited.rules, inherited.options)
+  claim if succeeds { follows_text(result, entry) and inherits_throughout(result) }
+  claim if succeeds { has_received(result, inherited) }
+
+  var command = parse_alone(entry, inherited), subcommands = List<Command>()
+  passed_on = inheritance_from(command)
+  for child in entry.children {
+    if is_command(child) { subcommands.push(parse_command(child, passed_on)) }
+  }
+
+  command.subcommands = subcommands
+  check_subcommands(command)
+  command
+}
+
+spec fn has_received(command: Command, inherited: Inheritance) -> Bool {
+  ends_with(command.options, inherited.options)
+    and extends(command.rules, command.options, inherited.rules, inherited.options)
+}
+
+// Reads all of a command but its subcommands.
+fn parse_alone(entry: Entry, inherited: Inheritance) -> Command {
+  proved require demands_required_options(inherited.rules, inherited.options)
+  claim if succeeds { has_written_rules(result, entry) }
+  claim if succeeds { demands_required_options(result.rules, result.options) }
+  claim if succeeds { has_received(result, inherited) }
+
   // Only the tool's own name may have a dot, since dots separate the commands in a page's name.
   is_tool = inherited.path.is_empty()
   if not (is_name(entry.head) or (is_tool and entry.head.split('.').all(part => is_name(part)))) {
@@ -44,16 +117,13 @@ fn parse_command(entry: Entry, inherited: Inheritance) -> Command {
     if is_rule(child) { command.rules.push(parse_rule(child, positions)) }
   }
 
-  passed_on = inheritance_from(command)
-  for child in entry.children {
-    if is_command(child) { command.subcommands.push(parse_command(child, passed_on)) }
-  }
-
-  check_subcommands(command)
   command
 }
 
 fn add_entry(edit command: Command, entry: Entry) {
+  proved require demands_required_options(command.rules, command.options)
+  claim if succeeds { demands_required_options(command.rules, command.options) }
+
   match entry.keyword {
     "about" => {
       if not entry.head.is_empty() or entry.body.is_empty() {
@@ -118,8 +188,14 @@ fn add_argument(edit arguments: List<Argument>, take argument: Argument) {
   arguments.push(argument)
 }
 
+spec fn are_positions(positions: Map<Text, Size>, options: [Option]) -> Bool {
+  every name, at in positions { at < options.size and is_named(options[at], name.bytes) }
+}
+
 // Fails if two options share a name.
 fn positions_by_name(options: [Option]) -> Map<Text, Size> {
+  claim if succeeds { are_positions(result, options) }
+
   var positions = Map<Text, Size>()
   for at, option in options {
     for name in option.names() {
@@ -136,6 +212,12 @@ fn positions_by_name(options: [Option]) -> Map<Text, Size> {
 }
 
 fn parse_rule(entry: Entry, positions: Map<Text, Size>) -> Rule {
+  claim if succeeds {
+    every options: [Option] {
+      if are_positions(positions, options) { is_written_in(entry, result, options) }
+    }
+  }
+
   var options = List<Size>()
   for name in entry.head.words() {
     at = positions.get(name) else fail problem_at(entry.line, "this command has no option {name}")

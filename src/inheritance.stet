@@ -59,6 +59,20 @@ pub spec fn keeps_rules_of(parent: Command, rules: [Rule], options: [Option]) ->
     }
 }
 
+// Whether each command in the tree ends with the options that its parent hands down, and keeps the
+// parent's rules about them.
+pub spec fn inherits_throughout(parent: Command) -> Bool {
+  every child in parent.subcommands {
+    ends_with(child.options, parent.options.filter(option => option.is_inherited))
+      and keeps_rules_of(parent, child.rules, child.options)
+      and inherits_throughout(child)
+  }
+}
+
+pub spec fn ends_with(options: [Option], last: [Option]) -> Bool {
+  last.size <= options.size and options[options.size - last.size..] == last
+}
+
 pub fn inherit(edit command: Command, inherited: Inheritance) {
   claim command == Command {
     ..old command,
