@@ -35,6 +35,25 @@ pub data Value { name: Text, choices: List<Text> }
 
 pub data Example { line: Int, caption: Text, words: List<Word> }
 
+// The command, and then all those under it.
+pub spec fn tree(command: Command) -> [Command] {
+  [command] + command.subcommands.flat_map(subcommand => tree(subcommand))
+}
+
+pub spec fn is_named(option: Option, name: [u8]) -> Bool {
+  (option.short is some(short) and short.bytes == name)
+    or (option.long is some(long) and long.bytes == name)
+}
+
+pub spec fn has_unique_names(options: [Option]) -> Bool {
+  every at, option in options {
+    every other in 0..at {
+      (option.short is not some(short) or not is_named(options[other], short.bytes))
+        and (option.long is not some(long) or not is_named(options[other], long.bytes))
+    }
+  }
+}
+
 pub fn Command.title(self) -> Text { @path.join(" ") }
 
 pub fn Command.name(self) -> Str { @path[@path.size - 1] }

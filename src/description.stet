@@ -1,5 +1,5 @@
 // Turns a description into a tree of commands.
-import ./command { Argument, Command, Example, Option }
+import ./command { Argument, Command, Example, Option, has_unique_names, is_named }
 import ./declarations { is_name, parse_argument, parse_option }
 import ./inheritance {
   Inheritance, demands, ends_with, extends, inherit, inheritance_from, inherits_throughout,
@@ -8,11 +8,6 @@ import ./outline { Entry }
 import ./problem { problem_at }
 import ./rules { Rule }
 import ./shell_words
-
-spec fn is_named(option: Option, name: [u8]) -> Bool {
-  (option.short is some(short) and short.bytes == name)
-    or (option.long is some(long) and long.bytes == name)
-}
 
 // Whether the rule is about just the options that the entry names.
 spec fn is_written_in(entry: Entry, rule: Rule, options: [Option]) -> Bool {
@@ -90,7 +85,10 @@ spec fn has_received(command: Command, inherited: Inheritance) -> Bool {
 // Reads all of a command but its subcommands.
 fn parse_alone(entry: Entry, inherited: Inheritance) -> Command {
   proved require demands_required_options(inherited.rules, inherited.options)
-  claim if succeeds { has_written_rules(result, entry) }
+  claim if succeeds {
+    has_written_rules(result, entry) and has_unique_names(result.options)
+  }
+
   claim if succeeds { demands_required_options(result.rules, result.options) }
   claim if succeeds { has_received(result, inherited) }
 
@@ -192,13 +190,28 @@ spec fn are_positions(positions: Map<Text, Size>, options: [Option]) -> Bool {
   every name, at in positions { at < options.size and is_named(options[at], name.bytes) }
 }
 
+spec fn has_names_of(positions: Map<Text, Size>, options: [Option]) -> Bool {
+  every option in options {
+    (option.short is not some(short) or positions.has(short))
+      and (option.long is not some(long) or positions.has(long))
+  }
+}
+
 // Fails if two options share a name.
 fn positions_by_name(options: [Option]) -> Map<Text, Size> {
-  claim if succeeds { are_positions(result, options) }
+  claim if succeeds { are_positions(result, options) and has_unique_names(options) }
 
   var positions = Map<Text, Size>()
   for at, option in options {
-    for name in option.names() {
+    invariant has_unique_names(options[..at]) and has_names_of(positions, options[..at])
+
+    names = option.names()
+    for index, name in names {
+      invariant has_names_of(positions, options[..at])
+      invariant every done in names[..index] {
+        positions.has(done) and every other in options[..at] { not is_named(other, done.bytes) }
+      }
+
       if positions.get(name) is some(other) {
         lines = [option.line, options[other].line].sorted()
         fail problem_at(lines[1], "{name} is already declared on line {lines[0]}")

@@ -1,6 +1,6 @@
 // Hands inherited options, and the rules about them, down to subcommands.
-import ./command { Command, Option }
-import ./rules { Rule }
+import ./command { Command, Option, has_unique_names, tree }
+import ./rules { Rule, allows }
 
 // What a command gets from those above it. The rules refer to positions in this list of options.
 pub data Inheritance { path: List<Text> = [], options: List<Option> = [], rules: List<Rule> = [] }
@@ -60,9 +60,9 @@ pub spec fn keeps_rules_of(parent: Command, rules: [Rule], options: [Option]) ->
 }
 
 // Whether each command in the tree ends with the options that its parent hands down, and keeps the
-// parent's rules about them.
+// parent's rules about them. No name means two of a command's options.
 pub spec fn inherits_throughout(parent: Command) -> Bool {
-  every child in parent.subcommands {
+  has_unique_names(parent.options) and every child in parent.subcommands {
     ends_with(child.options, parent.options.filter(option => option.is_inherited))
       and keeps_rules_of(parent, child.rules, child.options)
       and inherits_throughout(child)
@@ -71,6 +71,53 @@ pub spec fn inherits_throughout(parent: Command) -> Bool {
 
 pub spec fn ends_with(options: [Option], last: [Option]) -> Bool {
   last.size <= options.size and options[options.size - last.size..] == last
+}
+
+spec fn gives(command: Command, given: [Size], option: Option) -> Bool {
+  any at in given { at < command.options.size and command.options[at] == option }
+}
+
+// Two inherited options that exclude each other are never allowed together, however far down.
+pub proof fn rivals_never_meet(top: Command, a: Option, b: Option, given: [Size]) {
+  require inherits_throughout(top), excludes(top.rules, top.options, a, b)
+  require every option in [a, b] {
+    option.is_inherited and (option.short is not none or option.long is not none)
+  }
+
+  claim every command in tree(top) {
+    if allows(command.rules, given) { not (gives(command, given, a) and gives(command, given, b)) }
+  }
+
+  prove every child in top.subcommands {
+    every command in tree(child) {
+      if allows(command.rules, given) {
+        not (gives(command, given, a) and gives(command, given, b))
+      }
+    }
+  } by {
+    rivals_never_meet(child, a, b, given)
+  }
+}
+
+// A required choice among inherited options always has to be made, however far down.
+pub proof fn choice_is_always_made(top: Command, choice: [Option], given: [Size]) {
+  require inherits_throughout(top), demands(top.rules, top.options, choice)
+  require every option in choice { option.is_inherited }
+  claim every command in tree(top) {
+    if allows(command.rules, given) {
+      any option in choice { gives(command, given, option) }
+    }
+  }
+
+  prove every child in top.subcommands {
+    every command in tree(child) {
+      if allows(command.rules, given) {
+        any option in choice { gives(command, given, option) }
+      }
+    }
+  } by {
+    choice_is_always_made(child, choice, given)
+  }
 }
 
 pub fn inherit(edit command: Command, inherited: Inheritance) {
