@@ -1,5 +1,6 @@
 // The shape of a usage line, what a reader may type after seeing it, and a check that all of that
 // is allowed. The check counts, so it never has to list the combinations.
+import bitset { BitSet }
 import ./rules { Rule, allows, obeys }
 
 pub type Pattern =
@@ -27,6 +28,8 @@ pub fn Pattern.parts(self) -> List<Pattern> {
 
 // Returns the options in the order that they're written, with any repeats.
 pub fn Pattern.mentions(self) -> List<Size> {
+  claim every option: Size { result.has(option) == shows(self, option) }
+
   match self {
     :option(option) => [option]
     :optional(inner) => inner.mentions()
@@ -50,6 +53,15 @@ fn Pattern.may_be_empty(self) -> Bool {
     :optional(_) => true
     :sequence(parts) => parts.all(part => part.may_be_empty())
     :choice(alternatives) => alternatives.any(alternative => alternative.may_be_empty())
+  }
+}
+
+// Whether the option is written anywhere in the pattern.
+pub spec fn shows(pattern: Pattern, option: Size) -> Bool {
+  match pattern {
+    :option(written) => written == option
+    :optional(inner) => shows(inner, option)
+    :sequence(parts) | :choice(parts) => any part in parts { shows(part, option) }
   }
 }
 
@@ -142,4 +154,57 @@ fn follows_rule(pattern: Pattern, rule: Rule) -> Bool {
 
   range = count_range(pattern, rule.options)
   range.most <= 1 and (range.fewest >= 1 or not rule.is_required)
+}
+
+// Whether a reader of the pattern only gives options from this set, and none of them twice. The
+// dots of a repeatable option aren't part of a pattern.
+pub spec fn draws_from(pattern: Pattern, options: BitSet) -> Bool {
+  every given: [Size] {
+    if permits(pattern, given) { are_drawn_from(given, options) }
+  }
+}
+
+pub spec fn are_drawn_from(given: [Size], options: BitSet) -> Bool {
+  every at, option in given {
+    options.has(option) and every earlier in 0..at { given[earlier] != option }
+  }
+}
+
+pub fn keeps_to(pattern: Pattern, options: BitSet) -> Bool {
+  claim if result { draws_from(pattern, options) }
+  claim if result {
+    every option: Size {
+      if shows(pattern, option) { options.has(option) }
+    }
+  }
+
+  named_once(pattern) is some(named) and options.has_all(named)
+}
+
+// Returns the pattern's options, or none if one of them stands beside itself.
+fn named_once(pattern: Pattern) -> BitSet? {
+  claim if result is some(named) { draws_from(pattern, named) }
+  claim if result is some(named) {
+    every option: Size { named.has(option) == shows(pattern, option) }
+  }
+
+  var named = BitSet.new()
+  match pattern {
+    :option(option) => named.add(option)
+    :optional(inner) => return named_once(inner)
+    :sequence(parts) => for at, part in parts {
+      invariant every given: [Size] {
+        if permits_in_order(parts[..at], given) { are_drawn_from(given, named) }
+      }
+
+      more = try named_once(part)
+      if named.has_any(more) { return none }
+      named.add_all(more)
+    }
+    :choice(alternatives) => for alternative in alternatives {
+      named.add_all(try named_once(alternative))
+    }
+  }
+
+  named
 }

@@ -6,7 +6,7 @@
 // into the lines without some options and the lines with them.
 import bitset { BitSet }
 import ./conflicts { Conflicts, difference, intersection }
-import ./pattern { Pattern, follows_rules, is_safe }
+import ./pattern { Pattern, draws_from, follows_rules, is_safe, keeps_to, shows }
 import ./rules { Rule }
 
 const smallest_knot = 4
@@ -17,7 +17,12 @@ const max_multiplied_lines = 6
 // Returns lines that permit every allowed combination of the options in `shown`, and no other.
 // There are no lines if the rules can't be met with those options.
 pub fn usage_lines(rules: [Rule], option_count: Size, shown: BitSet) -> List<Pattern> {
-  claim every line in result { is_safe(line, rules) }
+  claim every line in result { is_safe(line, rules) and draws_from(line, shown) }
+  claim every line in result {
+    every option: Size {
+      if shows(line, option) { shown.has(option) }
+    }
+  }
 
   demands = rules.filter(rule => rule.is_required).map(rule => BitSet.of(rule.options))
   var lines = solve(Conflicts.stated_by(rules, option_count), shown, demands)
@@ -31,6 +36,7 @@ pub fn usage_lines(rules: [Rule], option_count: Size, shown: BitSet) -> List<Pat
   }
 
   if not lines.all(line => follows_rules(line, rules)) { panic("a usage line breaks a rule") }
+  if not lines.all(line => keeps_to(line, shown)) { panic("a usage line has an extra option") }
   lines
 }
 
