@@ -4,7 +4,7 @@ import ./abbreviation { matches_only }
 import ./command { Argument, Command, Example, Option }
 import ./conflicts { Conflicts }
 import ./invocation { check_example }
-import ./pattern { Pattern, count_range, is_safe }
+import ./pattern { Pattern, count_range, is_safe, permits, shows }
 import ./problem { problem_at }
 import ./synthesis { usage_lines }
 import ./usage { UsageLine }
@@ -64,6 +64,7 @@ fn page_of(command: Command) -> Page {
     }
   }
 
+  claim if succeeds { has_true_usage(command, result) }
   claim if succeeds {
     every example in result.examples { check_example(command, example) returned _ }
   }
@@ -83,6 +84,40 @@ fn page_of(command: Command) -> Page {
     arguments: command.arguments,
     options: if command.is_group { [] } else { listings(command, patterns) },
     examples: command.examples,
+  }
+}
+
+// Whether the page's usage lines are spelled from patterns that are true of the command.
+spec fn has_true_usage(command: Command, page: Page) -> Bool {
+  any patterns: [Pattern] {
+    are_true_lines(command, patterns)
+      and usage.spell(command, patterns) returns _
+      and page.usage == usage.spell(command, patterns)
+  }
+}
+
+// There's a line, and whatever a reader types from one is allowed. Between them, the lines name
+// just the visible options. A group has no such lines.
+spec fn are_true_lines(command: Command, lines: [Pattern]) -> Bool {
+  if command.is_group { return lines.is_empty() }
+  not lines.is_empty()
+    and (every line in lines { is_safe(line, command.rules) and repeats_nothing(line) })
+    and every at: Size {
+      (any line in lines { shows(line, at) }) == is_visible(command, at)
+    }
+}
+
+spec fn is_visible(command: Command, at: Size) -> Bool {
+  at < command.options.size and not command.options[at].is_hidden
+}
+
+spec fn repeats_nothing(line: Pattern) -> Bool {
+  every given: [Size] {
+    if permits(line, given) {
+      every at, option in given {
+        every earlier in 0..at { given[earlier] != option }
+      }
+    }
   }
 }
 
@@ -118,9 +153,7 @@ fn listings(command: Command, patterns: [Pattern]) -> List<Listing> {
 
 // Fails unless every visible option finds a place on some line.
 fn patterns_of(command: Command) -> List<Pattern> {
-  claim if succeeds {
-    every line in result { is_safe(line, command.rules) }
-  }
+  claim if succeeds { are_true_lines(command, result) }
 
   if command.is_group { return [] }
 
@@ -128,16 +161,23 @@ fn patterns_of(command: Command) -> List<Pattern> {
   all = BitSet.new().complement(count)
   complete = usage_lines(command.rules, count, all)
   check_usable(command, complete, all, "under its rules")
+  if not command.options.any(option => option.is_hidden) { return complete }
 
   visible = BitSet.of(all.list().filter(at => not command.options[at].is_hidden))
-  if visible.count() == count { return complete }
-
+  prove every at: Size { visible.has(at) == is_visible(command, at) }
   shown = usage_lines(command.rules, count, visible)
   check_usable(command, shown, visible, "without a hidden option")
   shown
 }
 
 fn check_usable(command: Command, lines: [Pattern], options: BitSet, condition: Str) {
+  claim succeeds
+    == (not lines.is_empty() and every at: Size {
+      if options.has(at) {
+        any line in lines { shows(line, at) }
+      }
+    })
+
   if lines.is_empty() {
     fail problem_at(command.line, "there's no way to run `{command.title()}` {condition}")
   }
