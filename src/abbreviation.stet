@@ -1,7 +1,7 @@
 // A long option can be typed as any beginning of its name that no other option shares.
 import ./command { Option }
 
-spec fn matches(option: Option, typed: Str) -> Bool {
+pub spec fn matches(option: Option, typed: Str) -> Bool {
   option.long is some(long) and long.starts_with(typed)
 }
 

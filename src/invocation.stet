@@ -1,5 +1,6 @@
 // Reads a command line as the described tool would, and decides whether it's valid.
 import unicode
+import ./abbreviation { matches, matches_only }
 import ./command { Argument, Command, Example, Option, Value }
 import ./problem { problem_at }
 import ./rules { allows, find_breach }
@@ -46,10 +47,14 @@ spec fn is_valid(command: Command, invocation: Invocation) -> Bool {
     and are_valid_operands(command.arguments, invocation.operands)
 }
 
-pub fn check_example(command: Command, example: Example) {
-  claim if succeeds { check_invocation(command, _) returned _ }
+pub spec fn is_valid_example(command: Command, example: Example) -> Bool {
+  read_example(command, example) returns invocation and is_valid(command, invocation)
+}
 
-  check_invocation(command, read(command, example.words.map(word => word.value))) catch mistake {
+pub fn check_example(command: Command, example: Example) {
+  claim succeeds == is_valid_example(command, example)
+
+  check_invocation(command, read_example(command, example)) catch mistake {
     fail problem_at(example.line, "this example {mistake.message}")
   }
 }
@@ -113,6 +118,10 @@ fn check_value(value: Value, word: Text) {
   if not value.choices.is_empty() and not value.choices.has(word) {
     fail mistake("has '{word}' for {value.name}, which is one of {value.choices.join(", ")}")
   }
+}
+
+fn read_example(command: Command, example: Example) -> Invocation {
+  read(command, example.words.map(word => word.value))
 }
 
 // Follows getopt_long: options and operands mix until `--`, and `-` is an operand.
@@ -179,10 +188,24 @@ fn read_letters(options: [Option], letters: Str) -> List<Given> {
 
 // A whole name wins over the longer names that it begins.
 fn find_long(options: [Option], typed: Str) -> Size {
+  claim if succeeds {
+    result < options.size
+      and (options[result].long == typed or matches_only(options, result, typed))
+  }
+
+  // So an abbreviation that's listed in the help is read as its own option.
+  claim every at in 0..options.size {
+    if typed != "--" and matches_only(options, at, typed) { succeeds and result == at }
+  }
+
   if options.find_where(option => option.long == typed) is some(at) { return at }
 
   var found = List<Size>()
   for at, option in options {
+    invariant every other: Size {
+      found.has(other) == (other < at and typed != "--" and matches(options[other], typed))
+    }
+
     if typed != "--" and option.long is some(long) and long.starts_with(typed) { found.push(at) }
   }
 

@@ -1,9 +1,9 @@
 // All that's shown about a command. Every output is written from a Page, so they can't disagree.
 import bitset { BitSet }
 import ./abbreviation { matches_only }
-import ./command { Argument, Command, Example, Option }
+import ./command { Argument, Command, Example, Option, tree }
 import ./conflicts { Conflicts }
-import ./invocation { check_example }
+import ./invocation { check_example, is_valid_example }
 import ./pattern { Pattern, count_range, is_safe, permits, shows }
 import ./problem { problem_at }
 import ./synthesis { usage_lines }
@@ -50,24 +50,23 @@ pub fn Listing.notes(self) -> List<Text> {
 
 // Returns the page of this command, and then those of all the commands under it.
 pub fn pages_of(command: Command) -> List<Page> {
+  claim if succeeds { are_pages_of(result, tree(command)) }
+
   var pages: List<Page> = [page_of(command)]
-  for subcommand in command.subcommands { pages.append(pages_of(subcommand)) }
+  for at, subcommand in command.subcommands {
+    invariant are_pages_of(
+      pages,
+      [command] + command.subcommands[..at].flat_map(done => tree(done)),
+    )
+
+    pages.append(pages_of(subcommand))
+  }
+
   pages
 }
 
 fn page_of(command: Command) -> Page {
-  claim if succeeds {
-    if command.is_group {
-      result.options.is_empty()
-    } else {
-      lists_visible_options(command, result.options)
-    }
-  }
-
-  claim if succeeds { has_true_usage(command, result) }
-  claim if succeeds {
-    every example in result.examples { check_example(command, example) returned _ }
-  }
+  claim if succeeds { is_page_of(result, command) }
 
   patterns = patterns_of(command)
   for example in command.examples { check_example(command, example) }
@@ -85,6 +84,23 @@ fn page_of(command: Command) -> Page {
     options: if command.is_group { [] } else { listings(command, patterns) },
     examples: command.examples,
   }
+}
+
+pub spec fn are_pages_of(pages: [Page], commands: [Command]) -> Bool {
+  pages.size == commands.size and every at, page in pages { is_page_of(page, commands[at]) }
+}
+
+spec fn is_page_of(page: Page, command: Command) -> Bool {
+  page.path == command.path
+    and has_true_usage(command, page)
+    and (if command.is_group {
+      page.options.is_empty()
+    } else {
+      lists_visible_options(command, page.options)
+    })
+    and page.arguments == command.arguments
+    and page.examples == command.examples
+    and every example in page.examples { is_valid_example(command, example) }
 }
 
 // Whether the page's usage lines are spelled from patterns that are true of the command.
