@@ -40,6 +40,24 @@ pub spec fn tree(command: Command) -> [Command] {
   [command] + command.subcommands.flat_map(subcommand => tree(subcommand))
 }
 
+// Whether this is the title of the command with this path, or of one above it.
+pub spec fn is_title_along(path: [Text], title: Str) -> Bool {
+  any depth in 1..=path.size { title == path[..depth].join(" ") }
+}
+
+pub spec fn are_owned_along(path: [Text], options: [Option]) -> Bool {
+  every option in options { is_title_along(path, option.owner) }
+}
+
+// Whether each command's path adds one name to its parent's, and its options come from that path.
+pub spec fn is_nested(parent: Command) -> Bool {
+  are_owned_along(parent.path, parent.options) and every child in parent.subcommands {
+    child.path.size == parent.path.size + 1
+      and child.path[..parent.path.size] == parent.path
+      and is_nested(child)
+  }
+}
+
 pub spec fn is_named(option: Option, name: [u8]) -> Bool {
   (option.short is some(short) and short.bytes == name)
     or (option.long is some(long) and long.bytes == name)

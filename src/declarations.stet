@@ -5,6 +5,8 @@ import ./problem { problem_at }
 
 // Reads a line such as `option -t --to ADDRESS required: Who gets it.`
 pub fn parse_option(entry: Entry, owner: Str) -> Option {
+  claim if succeeds { result.owner == owner }
+
   var option = Option {
     line: entry.line,
     owner,

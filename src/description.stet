@@ -1,5 +1,7 @@
 // Turns a description into a tree of commands.
-import ./command { Argument, Command, Example, Option, has_unique_names, is_named }
+import ./command {
+  Argument, Command, Example, Option, are_owned_along, has_unique_names, is_named, is_nested,
+}
 import ./declarations { is_name, parse_argument, parse_option }
 import ./inheritance {
   Inheritance, demands, ends_with, extends, inherit, inheritance_from, inherits_throughout,
@@ -48,6 +50,7 @@ pub fn parse(source: [u8]) -> Command {
   }
 
   claim if succeeds { inherits_throughout(result) }
+  claim if succeeds { result.path.size == 1 and is_nested(result) }
 
   root = outline.parse(source)
   if not is_command(root) {
@@ -63,7 +66,12 @@ fn is_rule(entry: Entry) -> Bool { entry.keyword == "exclusive" or entry.keyword
 
 fn parse_command(entry: Entry, inherited: Inheritance) -> Command {
   proved require demands_required_options(inherited.rules, inherited.options)
+  proved require are_owned_along(inherited.path, inherited.options)
   claim if succeeds { follows_text(result, entry) and inherits_throughout(result) }
+  claim if succeeds {
+    is_nested(result) and result.path == inherited.path + [entry.head]
+  }
+
   claim if succeeds { has_received(result, inherited) }
 
   var command = parse_alone(entry, inherited), subcommands = List<Command>()
@@ -85,10 +93,11 @@ spec fn has_received(command: Command, inherited: Inheritance) -> Bool {
 // Reads all of a command but its subcommands.
 fn parse_alone(entry: Entry, inherited: Inheritance) -> Command {
   proved require demands_required_options(inherited.rules, inherited.options)
-  claim if succeeds {
-    has_written_rules(result, entry) and has_unique_names(result.options)
-  }
-
+  proved require are_owned_along(inherited.path, inherited.options)
+  claim if succeeds { result.path == inherited.path + [entry.head] }
+  claim if succeeds { are_owned_along(result.path, result.options) }
+  claim if succeeds { has_unique_names(result.options) }
+  claim if succeeds { has_written_rules(result, entry) }
   claim if succeeds { demands_required_options(result.rules, result.options) }
   claim if succeeds { has_received(result, inherited) }
 
@@ -120,7 +129,9 @@ fn parse_alone(entry: Entry, inherited: Inheritance) -> Command {
 
 fn add_entry(edit command: Command, entry: Entry) {
   proved require demands_required_options(command.rules, command.options)
+  proved require every option in command.options { option.owner == command.path.join(" ") }
   claim if succeeds { demands_required_options(command.rules, command.options) }
+  claim every option in command.options { option.owner == command.path.join(" ") }
 
   match entry.keyword {
     "about" => {
