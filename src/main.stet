@@ -2,10 +2,12 @@
 import cli
 import io
 import system
+import ./command { tree }
 import ./completion
 import ./description
 import ./help
-import ./page { Page }
+import ./links { has_every_target, no_target_is_missing }
+import ./page { Page, are_pages_of }
 import ./problem { Problem }
 import ./reference
 
@@ -37,8 +39,16 @@ type Misuse { message: Text }
 
 // The whole description is checked before anything is written, whichever part is asked for.
 fn load(file: cli.File) -> List<Page> {
-  source = io.read(file.path())
-  page.pages_of(description.parse(source))
+  claim if succeeds {
+    any description.parse(_) returned tool { are_pages_of(result, tree(tool)) }
+  }
+
+  claim if succeeds { has_every_target(result) }
+
+  tool = description.parse(io.read(file.path()))
+  pages = page.pages_of(tool)
+  proof no_target_is_missing(tool, pages)
+  pages
 }
 
 // The words name a command without the tool's own name, so no words name the tool itself. Its

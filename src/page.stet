@@ -98,6 +98,9 @@ spec fn is_page_of(page: Page, command: Command) -> Bool {
     } else {
       lists_visible_options(command, page.options)
     })
+    and (every listing in page.options { names_only_visible(command, listing.excludes) })
+    and page.subcommands.size == command.subcommands.size
+    and (every at, sub in command.subcommands { sub.path.last() == page.subcommands[at].name })
     and page.arguments == command.arguments
     and page.examples == command.examples
     and every example in page.examples { is_valid_example(command, example) }
@@ -147,8 +150,17 @@ spec fn lists_visible_options(command: Command, listed: [Listing]) -> Bool {
     }
 }
 
+spec fn names_only_visible(command: Command, names: [Text]) -> Bool {
+  every name in names {
+    any option in command.options {
+      not option.is_hidden and (option.long else option.short) == name
+    }
+  }
+}
+
 fn listings(command: Command, patterns: [Pattern]) -> List<Listing> {
   claim lists_visible_options(command, result)
+  claim every listing in result { names_only_visible(command, listing.excludes) }
 
   conflicts = Conflicts.shown_by(patterns, command.options.size)
   var listed = List<Listing>()

@@ -1,6 +1,7 @@
 // A command's reference page, in HTML. The pages of one tool share a folder and link to each other.
 import markup
 import ./command { Argument, Example }
+import ./links { refers_to }
 import ./page { Listing, Page, Subcommand }
 
 const style: Html = embed "style.html"
@@ -9,12 +10,14 @@ const style: Html = embed "style.html"
 pub fn file_name(title: Str) -> Text { "{title.replace(" ", ".")}.html" }
 
 pub fn document(page: Page) -> Html {
+  claim before link(target, _) { refers_to(page, target) }
+
   title = page.title()
   var sections: List<Html> = [
     paragraph(page.summary),
     section("Usage", page.usage.map(line => code_block(line.text(title)))),
     section("Description", page.about.map(text => paragraph(text))),
-    definitions("Commands", page.subcommands.map(sub => subcommand_item(title, sub))),
+    definitions("Commands", page.subcommands.map(sub => subcommand_item(page.path, sub))),
     definitions("Arguments", page.arguments.map(argument => argument_item(argument))),
   ]
 
@@ -65,8 +68,8 @@ fn paragraph(text: Str) -> Html {
 
 fn code_block(text: Str) -> Html { "<pre><code>{text}</code></pre>\n" }
 
-fn subcommand_item(parent: Str, subcommand: Subcommand) -> Html {
-  title = "{parent} {subcommand.name}"
+fn subcommand_item(parent: [Text], subcommand: Subcommand) -> Html {
+  title = (parent + [subcommand.name]).join(" ")
   "<dt>{link(title, subcommand.name)}</dt>\n<dd>{subcommand.summary}</dd>\n"
 }
 

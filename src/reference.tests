@@ -14,6 +14,11 @@ test "a page links to the commands above it and below it, and to the options tha
   ]
 }
 
+test "each breadcrumb leads to the whole path so far" {
+  page = pages_from(["command s", "  command u", "    command v"])[3]
+  expect links_in(document(page).text()) == ["./tool.html", "./tool.s.html", "./tool.s.u.html"]
+}
+
 test "every link leads somewhere" {
   pages = parcel_pages()
   for page in pages {
