@@ -22,6 +22,8 @@ pub fn Frame.fill(self, pieces: [Text]) -> List<Text> {
 // Prose only breaks at spaces, which keeps --dry-run and links whole. The exception is a long run
 // of Chinese or Japanese, which has no spaces.
 pub fn Frame.words_of(self, prose: Str) -> List<Text> {
+  claim result.flat_map(piece => piece.bytes) == prose.word_list().flat_map(word => word)
+
   var pieces = List<Text>()
   for word in prose.words() {
     if word.chars.any(char => unicode.char_width(char) == 2) and display_width(word) > @room() {
@@ -37,16 +39,23 @@ pub fn Frame.words_of(self, prose: Str) -> List<Text> {
 pub fn Frame.prose(self, text: Str) -> List<Text> { @fill(@words_of(text)) }
 
 fn cut_to_fit(word: Str, room: Int) -> List<Text> {
-  var pieces = List<Text>(), piece = ""
+  claim result.flat_map(piece => piece.bytes) == word.bytes
+
+  var pieces = List<Text>(), start = 0, end = 0
   for grapheme in unicode.graphemes(word) {
-    if not piece.is_empty() and display_width(piece) + display_width(grapheme) > room {
-      pieces.push(replace(edit piece, ""))
+    invariant 0 <= start <= word.size
+      and pieces.flat_map(piece => piece.bytes) == word.bytes[..start]
+
+    if end > start and display_width(word[start..end]) + display_width(grapheme) > room {
+      pieces.push(word[start..end])
+      start = end
     }
 
-    piece.add(grapheme)
+    end += grapheme.size
   }
 
-  pieces + [piece]
+  pieces.push(word[start..])
+  pieces
 }
 
 fn into_rows(pieces: [Text], first_room: Int, room: Int) -> List<List<Text>> {

@@ -21,3 +21,9 @@ test "no word is lost, and a row only overflows with a single word" (sizes: List
   expect rows.join(" ").words().map(word => Text(word)) == words
   expect rows.all(row => row.size <= width or row.words().count() == 1)
 }
+
+test "an accent or a joined emoji is never cut from its character" {
+  family = "👨\u{200d}👩\u{200d}👧"
+  expect Frame { lead: "", indent: 0, width: each(1, 2) }.prose("か\u{3099}{family}荷")
+    == ["か\u{3099}", family, "荷"]
+}
