@@ -1,6 +1,7 @@
 import ./command { Value }
-import ./fixtures { refusal }
+import ./fixtures { pages_from, refusal }
 import ./page
+import ./problem { Problem }
 
 fn Command.option_names(self) -> Text { @options.map(option => option.name()).join(" ") }
 
@@ -80,6 +81,13 @@ test "a malformed entry is refused at its line" {
   expect refusal([line]).starts_with("2: ")
 }
 
+test "the tool's name may have dots, but nothing else that would change a page's path or a link" {
+  expect parse("command mkfs.ext4").path == ["mkfs.ext4"]
+  expect parse(
+    "command {each("../a", "a./b", "a.b c", "a.b#c", ".a", "a.", "a..b")}"
+  ) fails Problem { line: 1, .. }
+}
+
 test "only commands have lines under them" {
   expect refusal(["option -a", "  option -b"]).starts_with("3: only a command")
   expect parse("option -a") fails _
@@ -114,6 +122,18 @@ test "a subcommand keeps the rules that are about its inherited options" {
   expect tool.rule_texts() == ["-r!", "-s!", "--all -b!", "-b -c -d!", "--all -d"]
   expect tool.subcommands[0].rule_texts() == ["-r!", "--all -b!", "-b -c", "-x --all"]
   expect tool.subcommands[0].subcommands[0].rule_texts() == ["-r!", "--all -b!", "-b -c"]
+}
+
+test "an exclusion of three inherited options stays whole at every level" {
+  pages = pages_from([
+    "option -a inherited",
+    "option -b inherited",
+    "option -c inherited",
+    "exclusive -a -b -c",
+    "group s",
+    "  command u",
+  ])
+  expect pages[2].usage.map(line => line.text("u")) == ["u [-a | -b | -c]"]
 }
 
 test "a rule names two or more different options" {

@@ -81,6 +81,20 @@ test "a long label gets its own row, and a long choice breaks before a bar" {
     """
 }
 
+test "long names line up only when some option has a letter" {
+  expect screen(pages_from(["option --x"])[0], 80).ends_with("Options:\n  --x\n")
+  expect screen(pages_from(["option --x", "option -y"])[0], 80).ends_with("\n      --x\n  -y\n")
+}
+
+test "an example or a choice that just fits isn't broken" {
+  page = pages_from(["argument A", "example: tool abcde"])[0]
+  expect screen(page, 12).ends_with("\n  tool abcde\n")
+  expect screen(page, 11).ends_with("\n  tool \\\n      abcde\n")
+
+  choice = pages_from(["option -a", "option -b", "one-of -a -b"])[0]
+  expect screen(choice, 15).contains("\n  tool\n      (-a | -b)\n")
+}
+
 fn bare_words(text: Str) -> List<Text> {
   text.words().filter(word => word != "#" and word != `\`).map(word => Text(word))
 }

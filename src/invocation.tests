@@ -62,10 +62,11 @@ test "an example's values and arguments have to fit" {
 }
 
 test "a ~ that a shell would replace is any value, but never one of the choices" {
-  argument = "argument DIR=~|~/a|a=~|a=b:~|a~"
+  argument = "argument DIR=~|~/a|a=~|a=b:~|A_1=~|a~"
   expect refusal([argument, "example: tool ~/a"])
     .starts_with("3: this example has '<home folder>/a'")
-  expect refusal([argument, "example: tool {each("~", "a=~", "a=b:~")}"]).starts_with("3: ")
+  expect refusal([argument, "example: tool {each("~", "a=~", "a=b:~", "A_1=~")}"])
+    .starts_with("3: ")
   expect refusal([argument, "example: tool {each("'~'", `\~/a`, "'a=~'", "a~")}"]) == "accepted"
   expect refusal(["option --dir DIR=~|.", "example: tool --dir=~"]) == "accepted"
   expect refusal(["argument DIR", "example: tool ~/a"]) == "accepted"

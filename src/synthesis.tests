@@ -54,6 +54,16 @@ test "many knots don't multiply without end" {
   ]
 }
 
+test "two knots multiply to six lines, and no further" {
+  expect lines_for(9, "ab bc cd de ea fg gh hi").size == 3 * 2
+  expect lines_for(10, "ab bc cd de ea fg gh hi ij jf").size == 3
+}
+
+test "a knot is cut where that leaves the fewest lines" {
+  expect lines_for(7, "ab bc cd de ef fg") == ["[[a] [c] | b] [[e] [g] | f]", "[a | b] d [f | g]"]
+  expect lines_for(8, "ab bc cd de ef fg gh").size == 3
+}
+
 test "an unrelated option doesn't fold a large knot into one line" {
   rules = "aj al am an be bh bi bl ci dl ek fn gj gn hk hl hn il lm"
   alone = lines_for(14, rules)
