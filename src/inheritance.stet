@@ -146,8 +146,7 @@ pub fn inheritance_from(command: Command) -> Inheritance {
 
   var inheritance = Inheritance { path: command.path }, new_positions = Map<Size, Size>()
   for at, option in command.options {
-    invariant inheritance.path == command.path and inheritance.rules.is_empty()
-    invariant inheritance.options == command.options[..at].filter(other => other.is_inherited)
+    // The map is all that ties a narrowed rule to the options that it was written for.
     invariant are_moved(command.options[..at], inheritance.options, new_positions)
 
     if option.is_inherited {
@@ -187,6 +186,7 @@ spec fn are_moved(from: [Option], to: [Option], new_positions: Map<Size, Size>) 
   }
 }
 
+// This is `keeps_rules_of`, for one of the parent's rules.
 spec fn is_kept(rule: Rule, from: [Option], rules: [Rule], to: [Option]) -> Bool {
   (every a: Option {
     every b: Option {

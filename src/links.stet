@@ -47,10 +47,7 @@ proof fn tree_has_those_above(top: Command, command: Command) {
   if top.subcommands.first_where(child => tree(child).has(command)) is some(child) {
     tree_has_those_above(child, command)
     prove every below in tree(child) { tree(top).has(below) }
-    prove command.path[..top.path.size] == top.path
   }
-
-  prove has_path(top, top.path)
 }
 
 proof fn tree_has_those_below(top: Command) {

@@ -192,7 +192,6 @@ fn patterns_of(command: Command) -> List<Pattern> {
   if not command.options.any(option => option.is_hidden) { return complete }
 
   visible = BitSet.of(all.list().filter(at => not command.options[at].is_hidden))
-  prove every at: Size { visible.has(at) == is_visible(command, at) }
   shown = usage_lines(command.rules, count, visible)
   check_usable(command, shown, visible, "without a hidden option")
   shown

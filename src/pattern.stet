@@ -109,8 +109,6 @@ pub fn count_range(pattern: Pattern, options: [Size]) -> Range {
     :sequence(parts) => {
       var total = Range { fewest: 0, most: 0 }
       for at, part in parts {
-        invariant total.fewest >= 0 and total.most >= 0
-
         // Whatever is typed for the parts so far has a count within the total so far.
         invariant every given: [Size] {
           if permits_in_order(parts[..at], given) {

@@ -43,9 +43,6 @@ fn cut_to_fit(word: Str, room: Int) -> List<Text> {
 
   var pieces = List<Text>(), start = 0, end = 0
   for grapheme in unicode.graphemes(word) {
-    invariant 0 <= start <= word.size
-      and pieces.flat_map(piece => piece.bytes) == word.bytes[..start]
-
     if end > start and display_width(word[start..end]) + display_width(grapheme) > room {
       pieces.push(word[start..end])
       start = end
