@@ -44,6 +44,7 @@ SPEC.md is a brief, so these were decided without the owner.
   together. They're about pairs, so a dead end that takes three options shows only in the usage lines.
 - Help is 80 columns wide unless `--width` says otherwise. A word, a quoted word in an example, or an
   option with its value in a usage line, overflows if it's too long, and isn't cut. Chinese and
-  Japanese text is cut between characters.
+  Japanese text is cut between characters, and so is any overlong word with a wide character, such
+  as an emoji.
 - A page is named after its command, as in `parcel.carrier.add.html`. `pages` replaces those files
   and leaves all others, including the page of a command that has since been removed.
