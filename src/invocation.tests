@@ -78,3 +78,14 @@ test "an example has to run its own command" {
   expect refusal(["command a", "example: tool a"])
     == "3: this example belongs under the subcommand a"
 }
+
+test "a backslash at the end of a line can't slip a forbidden option into an example" {
+  expect refusal([
+    "argument FILE repeatable",
+    "option --air",
+    "option --sea",
+    "exclusive --air --sea",
+    `example: tool --air a.txt \`,
+    "  | --sea b.txt",
+  ]).starts_with("6: ")
+}
