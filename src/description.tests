@@ -1,3 +1,4 @@
+import shlex
 import ./command { Value }
 import ./fixtures { pages_from, refusal }
 import ./page
@@ -147,4 +148,26 @@ test "an example has a caption and words" {
     and example.words.map(word => word.value) == ["t", "hello: Ann"]
   expect refusal([each("example:", "example tool")]).starts_with("2: write an example as")
   expect refusal(["group g", "  example: tool g", "  command c"]).starts_with("3: a group can't")
+}
+
+// Returns every text of up to this many characters from the alphabet.
+fn all_texts(alphabet: Str, longest: Int) -> List<Text> {
+  if longest == 0 { return [""] }
+  [""]
+    + all_texts(alphabet, longest - 1).flat_map(rest => alphabet.chars.map(char => "{char}{rest}"))
+}
+
+// The one difference from a shell is that a line break inside quotes counts as a space.
+test "an example on several lines has the words that a shell reads from those lines" {
+  for text in all_texts("a \\'\"\n", 5) {
+    lines = "t {text}".split('\n').map(line => line.trim())
+    expected = shlex.split(lines.join("\n "))
+    tool = parse("command t\n example: {lines.join("\n | ")}") catch _ {
+      expect expected is none or lines.any(line => line.ends_with(`\`))
+      continue
+    }
+
+    expect expected.map(words => words.map(word => word.replace("\n ", " ")))
+      == tool.examples[0].words.map(word => word.value)
+  }
 }
