@@ -36,6 +36,7 @@ SPEC.md is a brief, so these were decided without the owner.
 - An example may bundle letters, abbreviate names and use `--`. A value that begins with a dash has
   to be attached, as in `--offset=-5`. Pipes, redirections, variables and wildcards are refused
   unless they're quoted, and so are hidden options.
+- An example is continued with `|` alone. It's refused if the line before ends in a shell's `\`.
 - A word in which a shell would replace `~` with the reader's home folder can be any free value. It's
   refused where one of a list of choices is needed, even if that list has `~`, until it's quoted.
 - An abbreviation never ends in `-` or `_`. A name that begins another, as `--color` begins

@@ -164,6 +164,11 @@ fn add_entry(edit command: Command, entry: Entry) {
         fail problem_at(entry.line, "write an example as `example Its caption: its command line`")
       }
 
+      // The backslash would escape the space that joins the lines, and so change the next word.
+      if entry.has_escaped_break {
+        fail problem_at(entry.line, `leave out the \ at the end of a line, since | continues it`)
+      }
+
       words = shell_words.split(entry.line, entry.body)
       command.examples.push(Example { line: entry.line, caption: entry.head, words })
     }

@@ -171,3 +171,9 @@ test "an example on several lines has the words that a shell reads from those li
       == tool.examples[0].words.map(word => word.value)
   }
 }
+
+test "a continued line may end in a backslash that's escaped, or that's in prose" {
+  tool = parse("command t\n about: In C:\\\n | only.\n example: t C:\\\\\n | b")
+  expect tool.about == [`In C:\ only.`]
+  expect tool.examples[0].words.map(word => word.value) == ["t", `C:\`, "b"]
+}

@@ -87,5 +87,5 @@ test "a backslash at the end of a line can't slip a forbidden option into an exa
     "exclusive --air --sea",
     `example: tool --air a.txt \`,
     "  | --sea b.txt",
-  ]).starts_with("6: ")
+  ]) == `6: leave out the \ at the end of a line, since | continues it`
 }

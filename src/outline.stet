@@ -5,12 +5,13 @@ import ./problem { problem_at }
 pub data Entry {
   line: Int,
   keyword: Text,
-  head: Text,  // What's between the keyword and the colon.
-  body: Text,  // What follows the colon.
+  head: Text,               // What's between the keyword and the colon.
+  body: Text,               // What follows the colon.
+  has_escaped_break: Bool,  // Whether a backslash escapes the end of a line that's continued.
   children: List<Entry>,
 }
 
-type Line { number: Int, indent: Size, text: Text }
+type Line { number: Int, indent: Size, text: Text, has_escaped_break: Bool = false }
 
 // Returns the one entry that all the others are nested in.
 pub fn parse(source: [u8]) -> Entry {
@@ -40,6 +41,7 @@ fn read_lines(source: [u8]) -> List<Line> {
 
     if text.strip_prefix("|") is some(more) {
       edit previous = lines.last() else fail problem_at(number, "there's no line to continue")
+      if ends_in_escape(previous.text) { previous.has_escaped_break = true }
       previous.text.add(" {more.trim()}")
     } else {
       lines.push(Line { number, indent: whole.size - text.size, text })
@@ -47,6 +49,12 @@ fn read_lines(source: [u8]) -> List<Line> {
   }
 
   lines
+}
+
+// Backslashes escape each other in pairs.
+fn ends_in_escape(text: Str) -> Bool {
+  last_other = text.bytes.find_last_where(byte => byte != '\\') else -1
+  text[last_other + 1..].size % 2 == 1
 }
 
 fn read_entry(lines: [Line], edit next: Size) -> Entry {
@@ -72,6 +80,7 @@ fn read_entry(lines: [Line], edit next: Size) -> Entry {
     keyword,
     head: (head else "").trim(),
     body: (after else "").trim(),
+    has_escaped_break: line.has_escaped_break,
     children,
   }
 }
