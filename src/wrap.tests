@@ -27,3 +27,9 @@ test "an accent or a joined emoji is never cut from its character" {
   expect Frame { lead: "", indent: 0, width: each(1, 2) }.prose("か\u{3099}{family}荷")
     == ["か\u{3099}", family, "荷"]
 }
+
+test "an option or a link beside wide characters stays whole" {
+  frame = Frame { lead: "", indent: 0, width: 12 }
+  expect frame.prose("確認には--dry-runを使う") == ["確認には", "--dry-runを", "使う"]
+  expect frame.prose("👉https://example.com/docs") == ["👉", "https://example.com/docs"]
+}
