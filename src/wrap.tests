@@ -33,3 +33,29 @@ test "an option or a link beside wide characters stays whole" {
   expect frame.prose("確認には--dry-runを使う") == ["確認には", "--dry-runを", "使う"]
   expect frame.prose("👉https://example.com/docs") == ["👉", "https://example.com/docs"]
 }
+
+const wide_samples: List<Text> = ["荷", "。", "한", "👉"]
+const narrow_samples: List<Text> = [" ", "a", "é", "e\u{301}", "--dry-run", "https://example.com/a"]
+
+// Returns what a reader takes for words, if each wide character is one by itself.
+fn words_seen(text: Str) -> List<Text> {
+  var spaced: Text = text
+  for wide in wide_samples { spaced = spaced.replace(wide, " {wide} ") }
+  spaced.words().map(word => Text(word))
+}
+
+test "in any mix of scripts, the rows have the same words, and overflow with just one" (
+  choices: List<u8>,
+  width: u8,
+) {
+  samples = wide_samples + narrow_samples
+  text =
+    choices.map(choice => samples[Int(choice) % samples.size]).join("").words().list().join(" ")
+  frame = Frame { lead: "  ", indent: 2, width: width % 40 }
+  rows = frame.prose(text)
+  expect words_seen(rows.join("\n")) == words_seen(text)
+  for row in rows {
+    expect text.contains(row.trim())
+    expect display_width(row) <= frame.width or words_seen(row).size == 1 or text.is_empty()
+  }
+}
