@@ -44,8 +44,8 @@ SPEC.md is a brief, so these were decided without the owner.
 - "Not with" in the help, and `unless` in the table, include the conflicts that several rules imply
   together. They're about pairs, so a dead end that takes three options shows only in the usage lines.
 - Help is 80 columns wide unless `--width` says otherwise. A word, a quoted word in an example, or an
-  option with its value in a usage line, overflows if it's too long, and isn't cut. Chinese and
-  Japanese text is cut between characters, and so is any overlong word with a wide character, such
-  as an emoji.
+  option with its value in a usage line, overflows if it's too long, and isn't cut. But prose can be
+  cut beside a wide character, such as a Chinese or Japanese one or an emoji. An option or a link
+  that's written among those in narrow characters stays whole.
 - A page is named after its command, as in `parcel.carrier.add.html`. `pages` replaces those files
   and leaves all others, including the page of a command that has since been removed.

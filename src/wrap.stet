@@ -19,14 +19,14 @@ pub fn Frame.fill(self, pieces: [Text]) -> List<Text> {
   if rows.is_empty() { [@lead.trim_end()] } else { rows }
 }
 
-// Prose only breaks at spaces, which keeps --dry-run and links whole. The exception is a long run
-// of Chinese or Japanese, which has no spaces.
+// Prose breaks at spaces, which keeps --dry-run and links whole. Chinese and Japanese have no
+// spaces, so a word that's too long also breaks beside a wide character.
 pub fn Frame.words_of(self, prose: Str) -> List<Text> {
   claim result.flat_map(piece => piece.bytes) == prose.word_list().flat_map(word => word)
 
   var pieces = List<Text>()
   for word in prose.words() {
-    if word.chars.any(char => unicode.char_width(char) == 2) and display_width(word) > @room() {
+    if display_width(word) > @room() {
       pieces.append(cut_to_fit(word, @room()))
     } else {
       pieces.push(word)
@@ -42,17 +42,30 @@ fn cut_to_fit(word: Str, room: Int) -> List<Text> {
   claim result.flat_map(piece => piece.bytes) == word.bytes
 
   var pieces = List<Text>(), start = 0, end = 0
-  for grapheme in unicode.graphemes(word) {
-    if end > start and display_width(word[start..end]) + display_width(grapheme) > room {
+  for next in possible_ends(word) {
+    if end > start and display_width(word[start..next]) > room {
       pieces.push(word[start..end])
       start = end
     }
 
-    end += grapheme.size
+    end = next
   }
 
   pieces.push(word[start..])
   pieces
+}
+
+// Returns the offsets at which a piece may end: beside a wide character, and at the word's end.
+fn possible_ends(word: Str) -> List<Int> {
+  var ends = List<Int>(), at = 0, follows_wide = false
+  for grapheme in unicode.graphemes(word) {
+    is_wide = grapheme.chars.any(char => unicode.char_width(char) == 2)
+    if at > 0 and (follows_wide or is_wide) { ends.push(at) }
+    follows_wide = is_wide
+    at += grapheme.size
+  }
+
+  ends + [word.size]
 }
 
 fn into_rows(pieces: [Text], first_room: Int, room: Int) -> List<List<Text>> {
