@@ -27,3 +27,11 @@ expect_text err 'no such file or folder'
 
 expect_exit 0 "$PROGRAM" --help
 expect_text out usage
+
+# Not every system has a device that's always full.
+if [ -c /dev/full ]; then
+  for action in usage screen completions; do
+    expect_exit 2 sh -c '"$PROGRAM" "$1" tool > /dev/full' sh "$action"
+    expect_text err 'the disk is full'
+  done
+fi
