@@ -83,6 +83,9 @@ fn save_pages(source: cli.File, folder: Path) {
 fn print(text: Str) { io.with_stdout(add => add(text)) }
 
 fn run(action: Action) {
+  // `print` fails if its output is lost, so that main can say why and choose the exit code.
+  claim never uses Console except [print]
+
   match action {
     :validate(file) => _ = load(file)
     :usage(file, words) => for page in pages_under(load(file), words) {
