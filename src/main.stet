@@ -89,7 +89,7 @@ fn run(action: Action) {
   match action {
     :validate(file) => _ = load(file)
     :usage(file, words) => for page in pages_under(load(file), words) {
-      for line in page.usage { Console.print(line.text(page.title())) }
+      for line in page.usage { print("{line.text(page.title())}\n") }
     }
     :screen(file, words, layout) =>
       print(help.screen(pages_under(load(file), words)[0], layout.width))
