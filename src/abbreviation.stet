@@ -9,11 +9,16 @@ pub spec fn matches_only(options: [Option], at: Int, typed: Str) -> Bool {
   every other, option in options { matches(option, typed) == (other == at) }
 }
 
+// Dashes alone may begin just one name, but a tool never takes them for it.
+pub spec fn abbreviates(options: [Option], at: Int, typed: Str) -> Bool {
+  typed.size > "--".size and matches_only(options, at, typed)
+}
+
 // Returns the shortest abbreviation that ends in a letter or a digit, or none if it would be the
 // whole name. `options` has to include the hidden ones, since the tool matches those too.
 pub fn shortest(options: [Option], at: Size) -> Text? {
   require at < options.size
-  claim if result is some(typed) { matches_only(options, at, typed) }
+  claim if result is some(typed) { abbreviates(options, at, typed) }
 
   long = try options[at].long
   var size = "--x".size

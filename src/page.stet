@@ -1,6 +1,6 @@
 // All that's shown about a command. Every output is written from a Page, so they can't disagree.
 import bitset { BitSet }
-import ./abbreviation { matches_only }
+import ./abbreviation { abbreviates }
 import ./command { Argument, Command, Example, Option, tree }
 import ./conflicts { Conflicts }
 import ./invocation { check_example, is_valid_example }
@@ -146,7 +146,7 @@ spec fn lists_visible_options(command: Command, listed: [Listing]) -> Bool {
       listing.at < command.options.size
         and listing.option == command.options[listing.at]
         and (listing.abbreviation is not some(typed)
-          or matches_only(command.options, listing.at, typed))
+          or abbreviates(command.options, listing.at, typed))
     }
 }
 
