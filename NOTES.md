@@ -11,6 +11,17 @@ SPEC.md is a brief, so these were decided without the owner.
   and the completion table is tab-separated text that belongs to no one shell.
 - **Is an example of a subcommand "valid for its command"?** We say no. It has to be written under
   the command that it runs.
+- **Should a subcommand have to meet a `one-of` that it inherits only part of?** We say no. With
+  `one-of -a -b` and only `-a` inherited, it shows `[-a]`. It could instead require `-a`, or the
+  description could be refused.
+- **Should usage lines have a limit on their size?** They have none, so very tangled rules can take
+  minutes, even among hidden options. We could refuse those, or show looser lines and break rule 1.
+- **Should `pages` remove the page of a command that's gone?** We leave it, since the folder may hold
+  other people's files. Nothing current links to it, but it's still there to be published.
+- **Should a `|` line reach back past a comment?** It does. So if just the first line of an entry is
+  commented out, the rest joins the entry before it, with no warning. We could refuse that.
+- **May text have marks that set its direction?** They're refused, since they can make a line look
+  unlike what it says. But Hebrew and Arabic help may need them around an option's name.
 
 ## Rules that must always hold
 1. If I type what a usage line shows, the description allows it.
@@ -29,10 +40,12 @@ SPEC.md is a brief, so these were decided without the owner.
 - A command has subcommands or arguments, and not both. A required argument can't follow an optional
   one. An option can't reuse an inherited name, and two subcommands can't differ only in case.
 - Names are ASCII letters, digits, `-` and `_`, and the tool's own may have dots. Other text is any
-  UTF-8 without tabs or control characters.
-- A usage line calls an option by its letter if it has one, and names it once. The exception is a
-  command with several separate tangles of rules that would multiply to more than six lines. There
-  the extra tangles stay inside the line, as alternatives that may repeat a name.
+  UTF-8 without tabs, control characters or marks that set its direction.
+- A usage line calls an option by its letter if it has one, and names it once. The exception is
+  where tangles of rules, or the parts of one large tangle, would multiply to more than six lines.
+  There the extra ones stay inside the line, as alternatives that may repeat a name.
+- A command that needs several usage lines may get more than the fewest possible, and rarely one that
+  adds nothing to the others.
 - An example may bundle letters, abbreviate names and use `--`. A value that begins with a dash has
   to be attached, as in `--offset=-5`. Pipes, redirections, variables and wildcards are refused
   unless they're quoted, and so are hidden options.

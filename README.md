@@ -71,20 +71,20 @@ printed text.
 
 - **Rules:** it's proved that each `exclusive`, `one-of` and `required` becomes a rule of its
   command, and that a subcommand gets its parent's inherited options. However far down, no command
-  allows two inherited options that exclude each other above it, or lets a required choice among
-  inherited options be left out. That a command gets no rule beyond those is only tested, and so is
-  that all of a group's options count as inherited.
+  allows two inherited options that exclude each other above it, or lets a required choice be left
+  out if all of its options are inherited. That a command gets no rule beyond those is only tested,
+  and so is that all of a group's options count as inherited.
 - **Usage lines** are checked on every run, and a line that failed would stop the program. It's
   proved that a page's lines are written from ones that passed. Those never permit two exclusive
   options, leave out a required option or choice, or name an option twice in one command line.
-  Writing a line as text, with its dots, values and arguments, is only tested. So is that the lines
-  cover every allowed combination, and that they're split only when they have to be.
+  Writing a line as text, with its brackets, bars, dots, values and arguments, is only tested. So is
+  that the lines cover every allowed combination, and that there's just one whenever one is enough.
 - **Examples** are all checked before any is printed. It's proved that an example is accepted exactly
   when the options, values and arguments read from it are allowed by its command, with no hidden
   option. Reading those from the example's text is only tested, apart from matching a long name.
-- **Abbreviations:** it's proved that each one in a command's list of options begins its own option's
-  name and no other, hidden ones included. That an option has one when it can, and that it's the
-  shortest, is tested.
+- **Abbreviations:** it's proved that each one in a command's list of options is more than dashes,
+  and begins its own option's name and no other, hidden ones included. That an option has one when it
+  can, and that it's the shortest, is tested.
 - **The same options everywhere:** it's proved that this list is exactly the command's visible
   options, that the usage lines name just those, and that "not with" names no other. The help
   screen, the page and the table are all written from the list and the lines. That they print all of
@@ -93,7 +93,8 @@ printed text.
   saving them, that a link goes to the command that it shows, and the links to options within a
   page are only tested.
 - **Wrapping:** it's proved that cutting prose into pieces loses no text but spaces, and that dividing
-  pieces into rows keeps them all, in order. Widths and the rest of the layout are tested.
+  pieces into rows keeps them all, in order. That a word is only cut beside a wide character is
+  tested, as are widths and the rest of the layout.
 
 Two Python scripts judge the built program from outside, so `stet test --scripts` needs python3. They
 draw random tools up to six levels deep from test/model.py, which uses every kind of entry.
@@ -101,6 +102,6 @@ test/outputs_agree.py expands each usage line into command lines, works out ever
 screen, page and table, and follows each link. test/examples_hold.py compares the examples that are
 accepted with what sh, bash and getopt make of them.
 
-Ten thousand commands of 50 options each take about two seconds. Heavily overlapping rules cost more,
-because exact usage lines can grow exponentially: 160 random exclusions among one command's 80
-options give 20 MB of them, in about ten seconds.
+Ten thousand commands of 50 options each take about two seconds. Long webs of rules cost more,
+because exact usage lines can grow exponentially. Among one command's 80 options, 160 random
+exclusions give 20 MB of them in about ten seconds, and among 200 options, 150 take twice that.
