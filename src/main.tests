@@ -25,6 +25,71 @@ test "a mistake exits with 1, and a missing file with 2" with scenarios {
   })
 }
 
+test "the rest of an entry whose first line is commented out is refused" with scenarios {
+  text = """
+    command t: Tidy files.
+      option --keep: Keep a copy of each file.
+      # option --purge: Delete each file
+        | for good, with no copy.
+    """
+  with_description(text, () => {
+    action =
+      each("screen tool", "validate tool", "usage tool", "completions tool", "pages tool -o out")
+    expect run_command(action) == CommandResult {
+      exit_code: 1,
+      stderr: "helpgen: line 4: a | line can't continue an entry across a comment, so comment this "
+        + "line out too, or move the comment\n",
+    }
+
+    expect read_file("out/t.html") is none
+  })
+}
+
+test "an empty comment in the middle of an example is refused at the next | line" with scenarios {
+  text = """
+    command t: Tidy files.
+      option -k: Keep a copy.
+      option -v: Say more.
+      example: t
+        | -k
+    #
+
+        | -v
+    """
+  with_description(text, () => {
+    result = run_command("usage tool")
+    expect result.exit_code == 1 and result.stdout == "" and result.stderr.contains("line 8:")
+  })
+}
+
+test "blank lines may be inside an entry, and comments between entries" with scenarios {
+  text = """
+    command t: Tidy files.
+      # The safe way.
+      option -k: Keep a copy
+
+        | of each file.
+      # option --purge: Delete each file
+      #   | for good, with no copy.
+      option -v: Say
+        | more.
+    """
+  screen = """
+    t - Tidy files.
+
+    Usage:
+      t [-k] [-v]
+
+    Options:
+      -k  Keep a copy of each file.
+      -v  Say more.
+
+    """
+  with_description(text, () => {
+    expect run_command("screen tool") == CommandResult { stdout: screen }
+  })
+}
+
 test "usage covers a command and all those under it" with scenarios {
   with_description(
     "group git\n  option -v\n  command remote\n    command add\n  command log",
