@@ -13,8 +13,39 @@ pub data Entry {
 
 type Line { number: Int, indent: Size, text: Text, has_escaped_break: Bool = false }
 
+spec fn rows_of(source: [u8]) -> [[u8]] {
+  (source.strip_prefix("\u{feff}") else source).split('\n').remaining()
+}
+
+spec fn trimmed(row: [u8]) -> [u8] { row.trim_end().trim_start() }
+
+spec fn is_comment(row: [u8]) -> Bool { trimmed(row) == "#" or trimmed(row).starts_with("# ") }
+
+spec fn is_continuation(row: [u8]) -> Bool { trimmed(row).starts_with("|") }
+
+spec fn begins_entry(row: [u8]) -> Bool {
+  not (trimmed(row).is_empty() or is_comment(row) or is_continuation(row))
+}
+
+// Whether a new entry begins after each comment in these rows.
+spec fn can_be_continued(rows: [[u8]]) -> Bool {
+  every at, row in rows {
+    if is_comment(row) {
+      any later in at..rows.size { begins_entry(rows[later]) }
+    }
+  }
+}
+
+spec fn no_entry_spans_a_comment(rows: [[u8]]) -> Bool {
+  every at, row in rows {
+    if is_continuation(row) { can_be_continued(rows[..at]) }
+  }
+}
+
 // Returns the one entry that all the others are nested in.
 pub fn parse(source: [u8]) -> Entry {
+  claim if succeeds { no_entry_spans_a_comment(rows_of(source)) }
+
   lines = read_lines(source)
   if lines.is_empty() { fail problem_at(1, "the description is empty") }
 
@@ -29,6 +60,8 @@ pub fn parse(source: [u8]) -> Entry {
 
 // Drops comments and blank lines, and joins each line that begins with a bar to the one before.
 fn read_lines(source: [u8]) -> List<Line> {
+  claim if succeeds { no_entry_spans_a_comment(rows_of(source)) }
+
   var lines = List<Line>(), number = 0
   for raw in (source.strip_prefix("\u{feff}") else source).split('\n') {
     number += 1

@@ -16,6 +16,40 @@ test "a bar continues a line, even past a comment" {
   expect parse("about: one\n# skipped\n\n  | two\n| three").body == "one two three"
 }
 
+// It tries every choice of lines to comment out, in three entries of three lines each.
+test "commenting lines out leaves each entry with just its own text, or is refused" {
+  mark = each("#", "# ", "      # ", "\t# | ")
+  gap = each("\n", "\r\n \r\n")
+  for choice in 0..1 << 9 {
+    var rows: List<Text> = ["top"], bodies = List<Text>(), stranded = List<Int>()
+    for entry in 0..3 {
+      var kept = List<Text>()
+      for part in 0..3 {
+        word = "word{entry}{part}"
+        row = if part == 0 { " about: {word}" } else { "  | {word}" }
+        if (choice >> (entry * 3 + part)) % 2 == 1 {
+          rows.push(if mark == "#" { mark } else { mark + row })
+          continue
+        }
+
+        if kept.size < part { stranded.push(1 + rows.size * gap.count("\n")) }
+        kept.push(word)
+        rows.push(row)
+      }
+
+      if not kept.is_empty() { bodies.push(kept.join(" ")) }
+    }
+
+    root = parse(rows.join(gap)) catch problem {
+      expect stranded.first() == problem.line
+      continue
+    }
+
+    expect root.body == "" and root.children.map(child => child.body) == bodies
+    expect stranded.is_empty()
+  }
+}
+
 test "a file from Windows is read like any other" {
   expect parse("\u{feff}a: b\r\n  c\r\n") == parse("a: b\n  c\n")
 }
