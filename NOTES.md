@@ -18,8 +18,6 @@ SPEC.md is a brief, so these were decided without the owner.
   minutes, even among hidden options. We could refuse those, or show looser lines and break rule 1.
 - **Should `pages` remove the page of a command that's gone?** We leave it, since the folder may hold
   other people's files. Nothing current links to it, but it's still there to be published.
-- **Should a `|` line reach back past a comment?** It does. So if just the first line of an entry is
-  commented out, the rest joins the entry before it, with no warning. We could refuse that.
 - **May text have marks that set its direction?** They're refused, since they can make a line look
   unlike what it says. But Hebrew and Arabic help may need them around an option's name.
 
@@ -31,6 +29,7 @@ SPEC.md is a brief, so these were decided without the owner.
 5. A command's usage lines, help screen, reference page and completion rows show the same options,
    and none of them shows a hidden one.
 6. Wrapping never loses a word, and every link on a reference page leads somewhere.
+7. Text is never joined to an entry across a comment.
 
 ## Other rules
 - A subcommand keeps a rule for the options that it inherits. If it inherits only some of a `one-of`,
@@ -49,6 +48,9 @@ SPEC.md is a brief, so these were decided without the owner.
 - An example may bundle letters, abbreviate names and use `--`. A value that begins with a dash has
   to be attached, as in `--offset=-5`. Pipes, redirections, variables and wildcards are refused
   unless they're quoted, and so are hidden options.
+- A `|` line is refused if any comment stands between it and the first line of the entry that it
+  would continue, whatever the comment says and however it's indented. The message gives the first
+  such `|` line, and says to comment that out too or to move the comment.
 - An example is continued with `|` alone. It's refused if the line before ends in a shell's `\`.
 - A word in which a shell would replace `~` with the reader's home folder can be any free value. It's
   refused where one of a list of choices is needed, even if that list has `~`, until it's quoted.

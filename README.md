@@ -48,8 +48,13 @@ parcel track --watch [--last] [-v] [ID...]
 | `example caption: command line` | A valid way to run this command, quoted as for a shell. |
 
 Summaries and captions can be left out. A VALUE or an argument can list its choices, as in
-`SIZE=small|large`. A line that begins with `|` continues the one before, and one that begins with
-`#` and a space is a comment. examples/parcel.txt uses nearly all of this.
+`SIZE=small|large`. examples/parcel.txt uses nearly all of this.
+
+A line that begins with `|` continues the one before, and one that begins with `#` and a space is a
+comment. Blank lines may come before a `|` line, but a comment inside an entry is a mistake, so to
+comment out an entry, comment out all of its lines. **To comment out a command, comment out its
+entries too.** A comment has no effect on nesting, so any that are left can end up under the command
+before it, with no warning.
 
 ## The completion table
 It's tab-separated, with a header, and has a row for each thing that may be typed.
@@ -65,10 +70,13 @@ It's tab-separated, with a header, and has a row for each thing that may be type
 | `summary` | Text to show beside it. |
 
 ## What's proved, and what isn't
-Reading the description is only tested: cutting it into entries, and turning those into a command's
-options, arguments and examples. The proofs take these as they were read, and stop before the
-printed text.
+Apart from the rule on comments, reading the description is only tested: cutting it into entries,
+and turning those into a command's options, arguments and examples. The other proofs take these as
+they were read, and stop before the printed text.
 
+- **Comments:** it's proved that a description is refused if a comment stands between a `|` line and
+  the first line of its entry. Which line the message names is only tested, and so is that comments
+  elsewhere are accepted.
 - **Rules:** it's proved that each `exclusive`, `one-of` and `required` becomes a rule of its
   command, and that a subcommand gets its parent's inherited options. However far down, no command
   allows two inherited options that exclude each other above it, or lets a required choice be left

@@ -62,22 +62,41 @@ pub fn parse(source: [u8]) -> Entry {
 fn read_lines(source: [u8]) -> List<Line> {
   claim if succeeds { no_entry_spans_a_comment(rows_of(source)) }
 
-  var lines = List<Line>(), number = 0
+  spec rows = rows_of(source)
+  var lines = List<Line>(), number = 0, follows_comment = false
   for raw in (source.strip_prefix("\u{feff}") else source).split('\n') {
+    invariant 0 <= number <= rows.size and _rest.remaining() == rows[number..]
+    invariant no_entry_spans_a_comment(rows[..number])
+    invariant follows_comment or can_be_continued(rows[..number])
+
     number += 1
     whole = raw.trim_end().utf8() else fail problem_at(number, "this line isn't UTF-8")
     text = whole.trim_start()
-    if text.is_empty() or text == "#" or text.starts_with("# ") { continue }
+    if text.is_empty() { continue }
+    if text == "#" or text.starts_with("# ") {
+      follows_comment = true
+      continue
+    }
+
     if whole.chars.any(char => char.is_unsafe_to_print()) {
       fail problem_at(number, "this line has a tab or another control character")
     }
 
     if text.strip_prefix("|") is some(more) {
       edit previous = lines.last() else fail problem_at(number, "there's no line to continue")
+      if follows_comment {
+        fail problem_at(
+          number,
+          "a | line can't continue an entry across a comment, so comment this line out too, or "
+            + "move the comment",
+        )
+      }
+
       if ends_in_escape(previous.text) { previous.has_escaped_break = true }
       previous.text.add(" {more.trim()}")
     } else {
       lines.push(Line { number, indent: whole.size - text.size, text })
+      follows_comment = false
     }
   }
 

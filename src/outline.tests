@@ -12,8 +12,17 @@ test "a line is cut at the first colon that ends a word" {
   expect parse("about:").keyword == "about"
 }
 
-test "a bar continues a line, even past a comment" {
-  expect parse("about: one\n# skipped\n\n  | two\n| three").body == "one two three"
+test "a bar continues a line past a blank one, but not past a comment" {
+  expect parse("about: one\n\n  | two\n| three").body == "one two three"
+  expect parse("about: one\n# skipped\n\n  | two\n| three") fails Problem { line: 4, .. }
+  expect parse("# about: one\n| two") fails Problem {
+    line: 2,
+    message: "there's no line to continue",
+  }
+}
+
+test "a comment has no effect on nesting" {
+  expect parse("a\n  b\n  # c\n    d\n# e\n  f") == parse("a\n  b\n\n    d\n\n  f")
 }
 
 // It tries every choice of lines to comment out, in three entries of three lines each.
