@@ -90,6 +90,82 @@ test "blank lines may be inside an entry, and comments between entries" with sce
   })
 }
 
+test "KEY=VALUE is shown whole, and an example may give it any word" with scenarios {
+  text = """
+    command t: Run a job.
+      option -e --env KEY=VALUE repeatable: Set a variable.
+      example: t -e A=1 --env=B=2 -e HOME
+    """
+  screen = """
+    t - Run a job.
+
+    Usage:
+      t [-e KEY=VALUE]...
+
+    Options:
+      -e, --env KEY=VALUE  Set a variable. (repeatable; abbreviation --e)
+
+    Examples:
+      t -e A=1 --env=B=2 -e HOME
+
+    """
+  with_description(text, () => {
+    expect run_command("screen tool") == CommandResult { stdout: screen }
+    expect run_command("pages tool -o out") == CommandResult {}
+    expect read_file("out/t.html") is some(page)
+      and page.contains("<code>t [-e KEY=VALUE]...</code>")
+      and page.contains("<code>-e, --env KEY=VALUE</code>")
+  })
+}
+
+test "the table tells a placeholder that has a = from a list of choices" with scenarios {
+  text = """
+    command t
+      option -r NAME=HOST:PORT: Route.
+      option -m METHOD=GET|POST: Method.
+      option -f FORMAT=json: Format.
+      argument VAR=TEXT optional repeatable: Set.
+    """
+  rows = """
+    command|when|kind|word|letter|abbreviation|unless|summary
+    t|any|option|-r|-r||-r|Route.
+    t|-r|placeholder|NAME=HOST:PORT||||Route.
+    t|any|option|-m|-m||-m|Method.
+    t|-m|choice|GET||||Method.
+    t|-m|choice|POST||||Method.
+    t|any|option|-f|-f||-f|Format.
+    t|-f|choice|json||||Format.
+    t|1+|placeholder|VAR=TEXT||||Set.
+
+    """
+  with_description(text, () => {
+    expect run_command("completions tool") == CommandResult { stdout: rows.replace("|", "\t") }
+  })
+}
+
+test "a placeholder may have several = signs, and be inherited or an argument" with scenarios {
+  text = """
+    group t
+      option -c SECTION=KEY=VALUE
+      command set
+        argument NAME=VALUE repeatable
+        example: t set -c a=b=c x=1 y=2
+    """
+  with_description(text, () => {
+    expect run_command("usage tool")
+      == CommandResult { stdout: "t COMMAND ...\nt set [-c SECTION=KEY=VALUE] NAME=VALUE...\n" }
+  })
+}
+
+test "a value can't end at its first =" with scenarios {
+  with_description("command t\n  option -e KEY=\n", () => {
+    expect run_command("validate tool") == CommandResult {
+      exit_code: 1,
+      stderr: "helpgen: line 2: KEY has an empty or repeated choice\n",
+    }
+  })
+}
+
 test "usage covers a command and all those under it" with scenarios {
   with_description(
     "group git\n  option -v\n  command remote\n    command add\n  command log",
