@@ -6,6 +6,12 @@ import ./problem { Problem }
 
 fn Command.option_names(self) -> Text { @options.map(option => option.name()).join(" ") }
 
+// Returns the value of the option or the argument that ends with this word.
+fn value_of(declaration: Str, word: Str) -> Value? {
+  tool = parse("command t\n {declaration} {word}")
+  if tool.arguments is [argument] { argument.value } else { tool.options[0].value }
+}
+
 test "an option's names, value and traits come in any order" {
   [option] = parse("command t\n option required --via MODE=air|sea -m repeatable: How.").options
     else panic("expected one option")
@@ -13,6 +19,38 @@ test "an option's names, value and traits come in any order" {
   expect option.value == Value { name: "MODE", choices: ["air", "sea"] }
   expect option.is_required and option.is_repeatable and option.summary == "How."
   expect not option.is_hidden and not option.is_inherited
+}
+
+test "a value is one placeholder if it's all names in capitals, and else lists its choices" {
+  names: List<Text> = ["A", "KEY", "HOST:PORT", "X_1-2/3@4,5"]
+  parts = names + ["json", "Get", "1", "_A", "A.B", "É"]
+  first = each("A", "HOST:PORT")
+  declaration = each("option -a", "argument")
+  for second in parts {
+    expect value_of(declaration, "{first}={second}")
+      == if names.has(second) {
+        Value { name: "{first}={second}", choices: [] }
+      } else {
+        Value { name: first, choices: [second] }
+      }
+
+    expect value_of(declaration, "{first}={second}=")
+      == Value { name: first, choices: ["{second}="] }
+    expect value_of(declaration, "{first}=={second}")
+      == Value { name: first, choices: ["={second}"] }
+    for third in parts {
+      word = "{first}={second}={third}"
+      expect value_of(declaration, word)
+        == if names.has(second) and names.has(third) {
+          Value { name: word, choices: [] }
+        } else {
+          Value { name: first, choices: ["{second}={third}"] }
+        }
+
+      expect value_of(declaration, "{word}|{third}")
+        == Value { name: first, choices: ["{second}={third}", third] }
+    }
+  }
 }
 
 test "an inherited option reaches every level below, wherever it's declared" {
@@ -70,6 +108,10 @@ test "a malformed entry is refused at its line" {
     "argument A...",
     "argument A hidden",
     "argument A=-x",
+    "argument A=-X",
+    "argument A=",
+    "argument =A",
+    "argument a=B",
     "command",
     "command a b",
     "command a.b",

@@ -11,7 +11,10 @@ LONG_NAMES = "all allow all-in color colour dry-run dry_all dry debug depth form
 LETTERS = "aAbcdv1xyz"
 COMMAND_NAMES = ["a", "b", "a-b", "html", "tool"]
 CHOICES = ["air", "airmail", "sea", "a=b", "<b>", "é", "~", "a=~", "?", "[x]", "a\\b"]
+CHOICES += ["Air", "1", "K=v", "k=V", "K=", "=V", "V..."]  # Each is nearly in capitals.
+CAPITALS = ["GET", "H:P", "UTF-8", "K=V", "K=V=A/B,C@D_2"]
 VALUES = ["x", "two words", "it's", "$HOME", "<b>", "", "-", "-5", '"', "#1", "*", "{a,b}", "~/x"]
+VALUES += ["A=1", "a=b=c", "="]
 WORDS = "a the parcel déjà --dry-run note: <b> &amp; it's $HOME # | \\ (aside)".split()
 
 
@@ -31,9 +34,11 @@ class Value:
     """A placeholder, which may have choices."""
 
     def __init__(self, rng, name):
-        self.name = name
-        self.choices = rng.sample(CHOICES, rng.choice([0, 0, 1, 3]))
-        self.declaration = name + ("=" + "|".join(self.choices) if self.choices else "")
+        # Capitals after a = are part of the name, unless they're in a list of several choices.
+        count = rng.choice([0, 0, 1, 2, 3])
+        self.choices = rng.sample(CHOICES + CAPITALS * (count > 1), count)
+        self.name = f"{name}={rng.choice(CAPITALS)}" if count == 0 and rng.random() < 0.5 else name
+        self.declaration = self.name + ("=" + "|".join(self.choices) if self.choices else "")
 
     def draw(self, rng):
         return rng.choice(self.choices or VALUES)

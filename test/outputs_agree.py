@@ -197,6 +197,8 @@ def check(tool, rng):
         check_page(command, usage, lists, pages[command.title])
         check_links(command, pages)
         check_table(command, allowed, table)
+        values = [item.value for item in command.visible() + command.arguments if item.value]
+        tried["placeholders with a ="] += any("=" in value.name for value in values)
         tried["groups"] += command.is_group
         tried["commands four deep"] += len(command.path) >= 4
         tried["rules from two levels up that still have three options"] += any(
