@@ -30,6 +30,7 @@ SPEC.md is a brief, so these were decided without the owner.
    and none of them shows a hidden one.
 6. Wrapping never loses a word, and every link on a reference page leads somewhere.
 7. Text is never joined to an entry across a comment.
+8. A placeholder appears in every output just as I wrote it.
 
 ## Other rules
 - A subcommand keeps a rule for the options that it inherits. If it inherits only some of a `one-of`,
@@ -40,6 +41,8 @@ SPEC.md is a brief, so these were decided without the owner.
   one. An option can't reuse an inherited name, and two subcommands can't differ only in case.
 - Names are ASCII letters, digits, `-` and `_`, and the tool's own may have dots. Other text is any
   UTF-8 without tabs, control characters or marks that set its direction.
+- A name in capitals begins with A to Z, and may also have digits and any of `_-:/@,`. So
+  `CHARSET=UTF-8` is one placeholder, `LEVEL=1` has one choice, and `KEY=` is refused.
 - A usage line calls an option by its letter if it has one, and names it once. The exception is
   where tangles of rules, or the parts of one large tangle, would multiply to more than six lines.
   There the extra ones stay inside the line, as alternatives that may repeat a name.

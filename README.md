@@ -47,8 +47,13 @@ parcel track --watch [--last] [-v] [ID...]
 | `one-of -a -b ...` | Exactly one has to be given. |
 | `example caption: command line` | A valid way to run this command, quoted as for a shell. |
 
-Summaries and captions can be left out. A VALUE or an argument can list its choices, as in
-`SIZE=small|large`. examples/parcel.txt uses nearly all of this.
+Summaries and captions can be left out. examples/parcel.txt uses nearly all of this.
+
+A VALUE or an argument is a name in capitals, such as `FILE` or `HOST:PORT`, or several joined by
+`=`, such as `KEY=VALUE`. That's one placeholder: it's shown whole, and an example may give it any
+word, with or without a `=`. Anything else after the first `=` lists its choices, as in
+`SIZE=small|large`, `METHOD=GET|POST` or `FORMAT=json`. So a list of just one choice that's a name in
+capitals can't be written: `METHOD=GET` is a placeholder.
 
 A line that begins with `|` continues the one before, and one that begins with `#` and a space is a
 comment. Blank lines may come before a `|` line, but a comment inside an entry is a mistake, so to

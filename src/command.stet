@@ -30,7 +30,7 @@ pub data Option {
 
 pub data Argument { line: Int, value: Value, summary: Text, is_required: Bool, is_repeatable: Bool }
 
-// A placeholder such as FILE. If it has no choices, any word will do.
+// A placeholder such as FILE or KEY=VALUE. If it has no choices, any word will do.
 pub data Value { name: Text, choices: List<Text> }
 
 pub data Example { line: Int, caption: Text, words: List<Word> }

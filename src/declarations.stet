@@ -67,14 +67,19 @@ pub fn parse_argument(entry: Entry) -> Argument {
   }
 }
 
-// Reads FILE, or MODE=air|sea.
+// Reads a placeholder such as FILE or KEY=VALUE, or one with choices, such as MODE=air|sea.
 fn parse_value(line: Int, word: Str) -> Value {
   (name, listed) = word.cut('=')
-  if not is_placeholder(name) {
+  if not is_name_in_capitals(name) {
     fail problem_at(line, "'{name}' should be a name in capitals, such as FILE or HOST:PORT")
   }
 
-  choices = if listed is some(text) { text.split('|').map(choice => Text(choice)) } else { [] }
+  text = listed else return Value { name, choices: [] }
+  if text.split('=').all(part => is_name_in_capitals(part)) {
+    return Value { name: word, choices: [] }
+  }
+
+  choices = text.split('|').map(choice => Text(choice))
   if choices.has("") or Set.of(choices).size < choices.size {
     fail problem_at(line, "{name} has an empty or repeated choice")
   }
@@ -82,8 +87,8 @@ fn parse_value(line: Int, word: Str) -> Value {
   Value { name, choices }
 }
 
-// A placeholder has no brackets, bars or dots, which would change the meaning of a usage line.
-fn is_placeholder(word: Str) -> Bool {
+// Such a name has no brackets, bars or dots, which would change the meaning of a usage line.
+fn is_name_in_capitals(word: Str) -> Bool {
   word.get(0) is some('A'..='Z')
     and word.bytes.all(byte => byte is 'A'..='Z' | '0'..='9' | '_' | '-' | ':' | '/' | '@' | ',')
 }
