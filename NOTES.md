@@ -1,26 +1,5 @@
 # Notes
 
-## Open questions
-SPEC.md is a brief, so these were decided without the owner.
-
-- **How does the described tool read its command line?** We assume GNU's `getopt_long`, with the
-  command's name first and its options after it. So `parcel send -v` is valid, and `parcel -v send`
-  isn't. A tool that accepts more is still described truthfully, but one that doesn't accept
-  abbreviations would have some listed for it.
-- **What form do the outputs take?** Reference pages are HTML files, since they have to be linked,
-  and the completion table is tab-separated text that belongs to no one shell.
-- **Is an example of a subcommand "valid for its command"?** We say no. It has to be written under
-  the command that it runs.
-- **Should a subcommand have to meet a `one-of` that it inherits only part of?** We say no. With
-  `one-of -a -b` and only `-a` inherited, it shows `[-a]`. It could instead require `-a`, or the
-  description could be refused.
-- **Should usage lines have a limit on their size?** They have none, so very tangled rules can take
-  minutes, even among hidden options. We could refuse those, or show looser lines and break rule 1.
-- **Should `pages` remove the page of a command that's gone?** We leave it, since the folder may hold
-  other people's files. Nothing current links to it, but it's still there to be published.
-- **May text have marks that set its direction?** They're refused, since they can make a line look
-  unlike what it says. But Hebrew and Arabic help may need them around an option's name.
-
 ## Rules that must always hold
 1. If I type what a usage line shows, the description allows it.
 2. Every way to use a command's visible options is on one of its usage lines.
@@ -33,6 +12,10 @@ SPEC.md is a brief, so these were decided without the owner.
 8. A placeholder appears in every output just as I wrote it.
 
 ## Other rules
+- The described tool reads its command line as GNU's `getopt_long` does, with command names before
+  options. So `parcel send -v` is valid, `parcel -v send` isn't, and long names can be abbreviated.
+- Reference pages are HTML files, and the completion table is tab-separated text.
+- An example goes under the command that it runs, so one that runs a subcommand is refused.
 - A subcommand keeps a rule for the options that it inherits. If it inherits only some of a `one-of`,
   those still exclude each other, but none is required.
 - A description is refused if a command can't be run, if an option can never be given, or if a
@@ -40,12 +23,15 @@ SPEC.md is a brief, so these were decided without the owner.
 - A command has subcommands or arguments, and not both. A required argument can't follow an optional
   one. An option can't reuse an inherited name, and two subcommands can't differ only in case.
 - Names are ASCII letters, digits, `-` and `_`, and the tool's own may have dots. Other text is any
-  UTF-8 without tabs, control characters or marks that set its direction.
+  UTF-8 without tabs, control characters or marks that set its direction. Those marks are refused
+  even in Hebrew or Arabic help, since they can make a line look unlike what it says.
 - A name in capitals begins with A to Z, and may also have digits and any of `_-:/@,`. So
   `CHARSET=UTF-8` is one placeholder, `LEVEL=1` has one choice, and `KEY=` is refused.
 - A usage line calls an option by its letter if it has one, and names it once. The exception is
   where tangles of rules, or the parts of one large tangle, would multiply to more than six lines.
   There the extra ones stay inside the line, as alternatives that may repeat a name.
+- Usage lines have no limit on their size, and are never loosened. So very tangled rules can take
+  minutes, even among hidden options.
 - A command that needs several usage lines may get more than the fewest possible, and rarely one that
   adds nothing to the others.
 - An example may bundle letters, abbreviate names and use `--`. A value that begins with a dash has
@@ -65,5 +51,5 @@ SPEC.md is a brief, so these were decided without the owner.
   option with its value in a usage line, overflows if it's too long, and isn't cut. But prose can be
   cut beside a wide character, such as a Chinese or Japanese one or an emoji. An option or a link
   that's written among those in narrow characters stays whole.
-- A page is named after its command, as in `parcel.carrier.add.html`. `pages` replaces those files
-  and leaves all others, including the page of a command that has since been removed.
+- A page is named after its command, as in `parcel.carrier.add.html`. `pages` replaces those files,
+  and never removes a file, even the page of a command that's gone.

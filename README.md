@@ -49,6 +49,9 @@ parcel track --watch [--last] [-v] [ID...]
 
 Summaries and captions can be left out. examples/parcel.txt uses nearly all of this.
 
+A subcommand that inherits only part of a `one-of` needs none of it. With `one-of -a -b` and only
+`-a` inherited, it shows `[-a]`. The options that it does inherit still exclude each other.
+
 A VALUE or an argument is a name in capitals, such as `FILE` or `HOST:PORT`, or several joined by
 `=`, such as `KEY=VALUE`. That's one placeholder: it's shown whole, and an example may give it any
 word, with or without a `=`. Anything else after the first `=` lists its choices, as in
