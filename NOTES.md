@@ -1,5 +1,11 @@
 # Notes
 
+## Open questions
+- Should an option be suggested if all of its choices begin with a dash, as in `--level N=-1|-2`? For
+  now it isn't, since no further word can finish `--level`. Its choices are offered after `--level=`.
+- May the bash script hold a hidden option's choices, as well as its names? For now it does, since
+  it has to offer nothing after a wrong one, as `suggest` does. It never offers them.
+
 ## Rules that must always hold
 1. If I type what a usage line shows, the description allows it.
 2. Every way to use a command's visible options is on one of its usage lines.
@@ -10,6 +16,11 @@
 6. Wrapping never loses a word, and every link on a reference page leads somewhere.
 7. Text is never joined to an entry across a comment.
 8. A placeholder appears in every output just as I wrote it.
+9. Whatever is suggested can be finished as a valid command line, with no hidden option added, and
+   nothing that fits is left out.
+10. Neither a hidden option nor its values are ever suggested.
+11. The bash script offers what `suggest` does, and my tool receives exactly what Tab inserted.
+12. The bash script never runs text from the description or from the typed line.
 
 ## Other rules
 - The described tool reads its command line as GNU's `getopt_long` does, with command names before
@@ -46,10 +57,16 @@
 - An abbreviation never ends in `-` or `_`. A name that begins another, as `--color` begins
   `--color-mode`, has none.
 - "Not with" in the help, and `unless` in the table, include the conflicts that several rules imply
-  together. They're about pairs, so a dead end that takes three options shows only in the usage lines.
+  together. They're about pairs, so a dead end that takes three options isn't shown there.
 - Help is 80 columns wide unless `--width` says otherwise. A word, a quoted word in an example, or an
   option with its value in a usage line, overflows if it's too long, and isn't cut. But prose can be
   cut beside a wide character, such as a Chinese or Japanese one or an emoji. An option or a link
   that's written among those in narrow characters stays whole.
 - A page is named after its command, as in `parcel.carrier.add.html`. `pages` replaces those files,
   and never removes a file, even the page of a command that's gone.
+- A `file` or `folder` mark changes only the kind of a row in the table. It's refused on a flag, on
+  choices, and along with the other mark.
+- A line is only finished by adding words at its end. So after `--`, nothing is suggested if a
+  required option is still missing.
+- Tab offers files whose names begin with a dot, as bash does. It writes a file such as `-x` as
+  `./-x` wherever the tool wouldn't take `-x` for a value.
