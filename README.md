@@ -58,6 +58,9 @@ word, with or without a `=`. Anything else after the first `=` lists its choices
 `SIZE=small|large`, `METHOD=GET|POST` or `FORMAT=json`. So a list of just one choice that's a name in
 capitals can't be written: `METHOD=GET` is a placeholder.
 
+A VALUE or an argument that has no choices may be marked `file` or `folder` before the colon, as in
+`option -o --out DIR folder`. Only completion uses the mark.
+
 A line that begins with `|` continues the one before, and one that begins with `#` and a space is a
 comment. Blank lines may come before a `|` line, but a comment inside an entry is a mistake, so to
 comment out an entry, comment out all of its lines. **To comment out a command, comment out its
@@ -71,7 +74,7 @@ It's tab-separated, with a header, and has a row for each thing that may be type
 |-|-|
 | `command` | The command that has been typed so far. |
 | `when` | `first`: right after that command's name. `any`: wherever an option can go. An option's name: as its value. `1`, `2`, `3+`: as that argument, where `+` includes all later ones. |
-| `kind` | `command`, `option`, `choice`, or `placeholder` for a value that the user makes up. |
+| `kind` | `command`, `option`, `choice`, `file`, `folder`, or `placeholder` for any other value that the user makes up. |
 | `word` | What to type, or the placeholder's name. |
 | `letter`, `abbreviation` | An option's other spellings, if it has them. |
 | `unless` | Don't offer this option once any of these has been typed. |

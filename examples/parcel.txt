@@ -10,7 +10,7 @@ command parcel: Send and track parcels.
   example Show the version: parcel --version
 
   command send: Book a delivery.
-    argument FILE repeatable: The packing lists, one for each parcel.
+    argument FILE file repeatable: The packing lists, one for each parcel.
     option -t --to ADDRESS required: Who gets the parcels.
     option --air: Send by air.
     option --sea: Send by sea, which takes weeks.
@@ -36,7 +36,7 @@ command parcel: Send and track parcels.
     example Follow one parcel: parcel track -w AB123
 
   group carrier: Manage your accounts with carriers.
-    option --config FILE: Where the accounts are kept.
+    option --config FILE file: Where the accounts are kept.
 
     command add: Add an account.
       argument NAME: What to call it.

@@ -31,7 +31,10 @@ pub data Option {
 pub data Argument { line: Int, value: Value, summary: Text, is_required: Bool, is_repeatable: Bool }
 
 // A placeholder such as FILE or KEY=VALUE. If it has no choices, any word will do.
-pub data Value { name: Text, choices: List<Text> }
+pub data Value { name: Text, choices: List<Text>, mark: Mark? = none }
+
+// What a value with no choices names. This only matters to completion.
+pub type Mark = file | folder
 
 pub data Example { line: Int, caption: Text, words: List<Word> }
 

@@ -5,7 +5,7 @@ import ./page { Listing, Page }
 
 const header = "command\twhen\tkind\tword\tletter\tabbreviation\tunless\tsummary\n"
 
-type Kind = command | option | choice | placeholder
+type Kind = command | option | choice | placeholder | file | folder
 
 type Row {
   when: Text,
@@ -72,9 +72,16 @@ fn option_row(listing: Listing) -> Row {
 }
 
 fn value_rows(when: Str, value: Value, summary: Str) -> List<Row> {
-  if value.choices.is_empty() {
-    return [Row { when, kind: :placeholder, word: value.name, summary }]
-  }
+  kind = kind_of(value)
+  if value.choices.is_empty() { return [Row { when, kind, word: value.name, summary }] }
 
-  value.choices.map(word => Row { when, kind: :choice, word, summary })
+  value.choices.map(word => Row { when, kind, word, summary })
+}
+
+fn kind_of(value: Value) -> Kind {
+  match value.mark {
+    some(:file) => :file
+    some(:folder) => :folder
+    none => if value.choices.is_empty() { :placeholder } else { :choice }
+  }
 }

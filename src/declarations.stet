@@ -1,5 +1,5 @@
 // Reads the entries that declare one option or one argument.
-import ./command { Argument, Option, Value }
+import ./command { Argument, Mark, Option, Value }
 import ./outline { Entry }
 import ./problem { problem_at }
 
@@ -26,6 +26,7 @@ pub fn parse_option(entry: Entry, owner: Str) -> Option {
       "repeatable" => option.is_repeatable = true
       "inherited" => option.is_inherited = true
       "hidden" => option.is_hidden = true
+      _ if is_mark(word) => {}  // A mark may come before its value, so it's read afterward.
       _ if is_short_name(word) and option.short is none => option.short = word
       _ if is_long_name(word) and option.long is none => option.long = word
       _ if word[0] is 'A'..='Z' and option.value is none =>
@@ -33,13 +34,20 @@ pub fn parse_option(entry: Entry, owner: Str) -> Option {
       else => fail problem_at(
         entry.line,
         "didn't expect '{word}': an option has one -x, one --name and one VALUE at most, and may "
-          + "be required, repeatable, inherited or hidden",
+          + "be required, repeatable, inherited or hidden, and its VALUE a file or a folder",
       )
     }
   }
 
   if option.names().is_empty() {
     fail problem_at(entry.line, "an option needs a -x or a --name")
+  }
+
+  option.value = match option.value {
+    some(value) => marked(value, entry)
+    none if entry.head.words().any(word => is_mark(word)) =>
+      fail problem_at(entry.line, "an option needs a VALUE to be marked file or folder")
+    none => none
   }
 
   option
@@ -49,11 +57,16 @@ pub fn parse_option(entry: Entry, owner: Str) -> Option {
 pub fn parse_argument(entry: Entry) -> Argument {
   words = entry.head.words().list()
   [first, ..] = words else fail problem_at(entry.line, "an argument needs a name, such as FILE")
-  if words[1..].first_where(word => word != "optional" and word != "repeatable") is some(word) {
-    fail problem_at(entry.line, "didn't expect '{word}': an argument may be optional or repeatable")
+  for word in words[1..] {
+    if word != "optional" and word != "repeatable" and not is_mark(word) {
+      fail problem_at(
+        entry.line,
+        "didn't expect '{word}': an argument may be optional or repeatable, and a file or a folder",
+      )
+    }
   }
 
-  value = parse_value(entry.line, first)
+  value = marked(parse_value(entry.line, first), entry)
   if value.choices.any(choice => choice.starts_with("-")) {
     fail problem_at(entry.line, "an argument's choice can't begin with a dash")
   }
@@ -65,6 +78,26 @@ pub fn parse_argument(entry: Entry) -> Argument {
     is_required: not words.has("optional"),
     is_repeatable: words.has("repeatable"),
   }
+}
+
+fn is_mark(word: Str) -> Bool { Mark.from_name(word) is not none }
+
+// Gives the value the mark that its entry has, if any.
+fn marked(take value: Value, entry: Entry) -> Value {
+  for word in entry.head.words() {
+    mark = Mark.from_name(word) else continue
+    if not value.choices.is_empty() {
+      fail problem_at(entry.line, "{value.name} has choices, so it can't be marked {word}")
+    }
+
+    if value.mark is some(other) and other != mark {
+      fail problem_at(entry.line, "{value.name} can't be marked both file and folder")
+    }
+
+    value.mark = mark
+  }
+
+  value
 }
 
 // Reads a placeholder such as FILE or KEY=VALUE, or one with choices, such as MODE=air|sea.

@@ -1,5 +1,5 @@
 import shlex
-import ./command { Value }
+import ./command { Mark, Value }
 import ./fixtures { pages_from, refusal }
 import ./page
 import ./problem { Problem }
@@ -51,6 +51,22 @@ test "a value is one placeholder if it's all names in capitals, and else lists i
         == Value { name: first, choices: ["{second}={third}", third] }
     }
   }
+}
+
+test "a mark may stand anywhere among an entry's traits" {
+  mark = each(Mark.all)
+  declaration = each("option -a A {mark.name}", "option {mark.name} A -a", "argument A {mark.name}")
+  expect value_of(declaration, each("", "repeatable", mark.name))
+    == Value { name: "A", choices: [], mark }
+}
+
+test "a mark is refused on a flag, on choices and with the other mark" {
+  mark = each("file", "folder")
+  expect refusal(["option -a {mark}"]) == "2: an option needs a VALUE to be marked file or folder"
+
+  keyword = each("option -a", "argument")
+  expect refusal(["{keyword} A=x|y {mark}"]) == "2: A has choices, so it can't be marked {mark}"
+  expect refusal(["{keyword} A {mark} folder file"]) == "2: A can't be marked both file and folder"
 }
 
 test "an inherited option reaches every level below, wherever it's declared" {

@@ -143,6 +143,27 @@ test "the table tells a placeholder that has a = from a list of choices" with sc
   })
 }
 
+test "the table says which values are files and folders" with scenarios {
+  text = """
+    command t
+      option -o --out DIR folder: Where.
+      option -n NAME: Who.
+      argument FILE optional file repeatable: What.
+    """
+  rows = """
+    command|when|kind|word|letter|abbreviation|unless|summary
+    t|any|option|--out|-o|--o|--out|Where.
+    t|--out|folder|DIR||||Where.
+    t|any|option|-n|-n||-n|Who.
+    t|-n|placeholder|NAME||||Who.
+    t|1+|file|FILE||||What.
+
+    """
+  with_description(text, () => {
+    expect run_command("completions tool") == CommandResult { stdout: rows.replace("|", "\t") }
+  })
+}
+
 test "a placeholder may have several = signs, and be inherited or an argument" with scenarios {
   text = """
     group t

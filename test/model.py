@@ -39,6 +39,8 @@ class Value:
         self.choices = rng.sample(CHOICES + CAPITALS * (count > 1), count)
         self.name = f"{name}={rng.choice(CAPITALS)}" if count == 0 and rng.random() < 0.5 else name
         self.declaration = self.name + ("=" + "|".join(self.choices) if self.choices else "")
+        self.kind = "choice" if self.choices else rng.choice(["placeholder", "file", "folder"])
+        self.marks = [self.kind] * (self.kind in ["file", "folder"])
 
     def draw(self, rng):
         return rng.choice(self.choices or VALUES)
@@ -59,7 +61,8 @@ class Option:
         self.traits = [trait for trait in odds if rng.random() < odds[trait]]
 
     def declaration(self, rng):
-        words = self.names + ([self.value.declaration] if self.value else []) + self.traits
+        words = self.names + self.traits
+        words += [self.value.declaration] + self.value.marks if self.value else []
         return entry(" ".join(["option"] + rng.sample(words, len(words))), self.summary)
 
 
@@ -69,7 +72,8 @@ class Argument:
         self.traits = ["optional"] * is_optional + ["repeatable"] * (is_last and rng.random() < 0.4)
 
     def declaration(self):
-        return entry(" ".join(["argument", self.value.declaration] + self.traits), self.summary)
+        words = ["argument", self.value.declaration] + self.value.marks + self.traits
+        return entry(" ".join(words), self.summary)
 
 
 class Command:

@@ -135,8 +135,7 @@ def check_page(command, usage, lists, page):
 
 
 def value_rows(when, value, summary):
-    kind = "choice" if value.choices else "placeholder"
-    return [[when, kind, word, "", "", "", summary] for word in value.choices or [value.name]]
+    return [[when, value.kind, word, "", "", "", summary] for word in value.choices or [value.name]]
 
 
 def check_table(command, allowed, table):
@@ -199,6 +198,7 @@ def check(tool, rng):
         check_table(command, allowed, table)
         values = [item.value for item in command.visible() + command.arguments if item.value]
         tried["placeholders with a ="] += any("=" in value.name for value in values)
+        tried["files and folders"] += any(value.marks for value in values)
         tried["groups"] += command.is_group
         tried["commands four deep"] += len(command.path) >= 4
         tried["rules from two levels up that still have three options"] += any(
