@@ -30,7 +30,7 @@ pub fn find_breach(rules: [Rule], given: [Size]) -> Breach? {
   none
 }
 
-fn Rule.find_breach(self, given: [Size]) -> Breach? {
+pub fn Rule.find_breach(self, given: [Size]) -> Breach? {
   claim (result is none) == obeys(self, given)
 
   first = given.first_where(option => @options.has(option)) else {
