@@ -1,13 +1,13 @@
 // The table of what may be typed next, as tab-separated text. README.md explains its columns. A
 // description can't hold a tab or a line break, so no field needs escaping.
-import ./command { Value }
+import ./command { Argument, Value }
 import ./page { Listing, Page }
 
 const header = "command\twhen\tkind\tword\tletter\tabbreviation\tunless\tsummary\n"
 
-type Kind = command | option | choice | placeholder | file | folder
+pub type Kind = command | option | choice | placeholder | file | folder
 
-type Row {
+pub data Row {
   when: Text,
   kind: Kind,
   word: Text,
@@ -31,30 +31,26 @@ pub fn table_of(pages: [Page]) -> Text {
 }
 
 fn rows_of(page: Page) -> List<Row> {
-  var rows = page.subcommands.map(sub => Row {
+  var rows = subcommand_rows(page)
+  for listing in page.options {
+    rows.push(option_row(listing))
+    rows.append(option_value_rows(listing))
+  }
+
+  for at, argument in page.arguments { rows.append(argument_rows(at, argument)) }
+  rows
+}
+
+pub fn subcommand_rows(page: Page) -> List<Row> {
+  page.subcommands.map(sub => Row {
     when: "first",
     kind: :command,
     word: sub.name,
     summary: sub.summary,
   })
-
-  for listing in page.options {
-    option = listing.option
-    rows.push(option_row(listing))
-    if option.value is some(value) {
-      rows.append(value_rows(option.name(), value, option.summary))
-    }
-  }
-
-  for at, argument in page.arguments {
-    position = if argument.is_repeatable { "{at + 1}+" } else { "{at + 1}" }
-    rows.append(value_rows(position, argument.value, argument.summary))
-  }
-
-  rows
 }
 
-fn option_row(listing: Listing) -> Row {
+pub fn option_row(listing: Listing) -> Row {
   option = listing.option
   Row {
     when: "any",
@@ -69,6 +65,17 @@ fn option_row(listing: Listing) -> Row {
     },
     summary: option.summary,
   }
+}
+
+pub fn option_value_rows(listing: Listing) -> List<Row> {
+  option = listing.option
+  value = option.value else return []
+  value_rows(option.name(), value, option.summary)
+}
+
+pub fn argument_rows(at: Size, argument: Argument) -> List<Row> {
+  position = if argument.is_repeatable { "{at + 1}+" } else { "{at + 1}" }
+  value_rows(position, argument.value, argument.summary)
 }
 
 fn value_rows(when: Str, value: Value, summary: Str) -> List<Row> {

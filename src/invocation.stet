@@ -10,15 +10,22 @@ data Invocation { options: List<Given> = [], operands: List<Text> = [] }
 // One use of the option at this position in the command's list.
 data Given { at: Size, value: Text? }
 
-type Mistake { message: Text }
+// What has been typed of a line that isn't finished. Options are positions in the command's list.
+pub data Progress {
+  options: List<Size>,
+  awaiting_value: Size?,
+  operand_count: Size,
+  are_options_over: Bool,  // Whether the line has a `--`.
+}
+
+pub type Mistake { message: Text }
 
 spec fn fits(value: Value, word: Text) -> Bool {
   value.choices.size == 0 or value.choices.has(word)
 }
 
 spec fn is_valid_use(option: Option, given: Given, all: [Given]) -> Bool {
-  not option.is_hidden
-    and (option.is_repeatable or all.count(other => other.at == given.at) <= 1)
+  (option.is_repeatable or all.count(other => other.at == given.at) <= 1)
     and match (option.value, given.value) {
       (some(value), some(word)) => fits(value, word)
       (none, none) => true
@@ -41,6 +48,7 @@ spec fn are_valid_operands(arguments: [Argument], operands: [Text]) -> Bool {
 spec fn is_valid(command: Command, invocation: Invocation) -> Bool {
   (every given in invocation.options {
     given.at < command.options.size
+      and not command.options[given.at].is_hidden
       and is_valid_use(command.options[given.at], given, invocation.options)
   })
     and allows(command.rules, invocation.options.map(given => given.at))
@@ -63,7 +71,12 @@ fn check_invocation(command: Command, invocation: Invocation) {
   claim succeeds == is_valid(command, invocation)
 
   for given in invocation.options {
-    check_use(command.options[given.at], given, invocation.options)
+    option = command.options[given.at]
+    if option.is_hidden {
+      fail mistake("would reveal the hidden option {option.name()}")
+    }
+
+    check_use(option, given, invocation.options)
   }
 
   match find_breach(command.rules, invocation.options.map(given => given.at)) {
@@ -77,17 +90,35 @@ fn check_invocation(command: Command, invocation: Invocation) {
   check_operands(command.arguments, invocation.operands)
 }
 
+// Fails for a mistake in any one word. The rules are left to the caller.
+pub fn read_unfinished(command: Command, words: [Text]) -> Progress {
+  invocation = read(command, words)
+  are_options_over = words.has("--")
+  var awaiting_value: Size? = none
+  for index, given in invocation.options {
+    option = command.options[given.at]
+    is_last = index == invocation.options.size - 1 and not are_options_over
+    if is_last and option.value is not none and given.value is none {
+      check_count(option, given, invocation.options)
+      awaiting_value = given.at
+    } else {
+      check_use(option, given, invocation.options)
+    }
+  }
+
+  check_each_operand(command.arguments, invocation.operands)
+  Progress {
+    options: invocation.options.map(given => given.at),
+    awaiting_value,
+    operand_count: invocation.operands.size,
+    are_options_over,
+  }
+}
+
 fn check_use(option: Option, given: Given, all: [Given]) {
   claim succeeds == is_valid_use(option, given, all)
 
-  if option.is_hidden {
-    fail mistake("would reveal the hidden option {option.name()}")
-  }
-
-  if not option.is_repeatable and all.count(other => other.at == given.at) > 1 {
-    fail mistake("repeats {option.name()}")
-  }
-
+  check_count(option, given, all)
   if option.value is some(value) {
     word = given.value else fail mistake("needs a value for {option.name()}")
     check_value(value, word)
@@ -96,22 +127,34 @@ fn check_use(option: Option, given: Given, all: [Given]) {
   }
 }
 
+fn check_count(option: Option, given: Given, all: [Given]) {
+  if not option.is_repeatable and all.count(other => other.at == given.at) > 1 {
+    fail mistake("repeats {option.name()}")
+  }
+}
+
 fn check_operands(arguments: [Argument], operands: [Text]) {
   claim succeeds == are_valid_operands(arguments, operands)
 
-  for at, operand in operands {
-    if arguments.get(at) is some(argument) {
-      check_value(argument.value, operand)
-    } else if arguments.last() is some(last) and last.is_repeatable {
-      check_value(last.value, operand)
-    } else {
-      fail mistake("has the extra argument '{operand}'")
-    }
-  }
-
+  check_each_operand(arguments, operands)
   for at, argument in arguments {
     if argument.is_required and at >= operands.size { fail mistake("needs {argument.value.name}") }
   }
+}
+
+fn check_each_operand(arguments: [Argument], operands: [Text]) {
+  for at, operand in operands {
+    argument = argument_at(arguments, at) else fail mistake("has the extra argument '{operand}'")
+    check_value(argument.value, operand)
+  }
+}
+
+// Returns the argument that takes the operand at this position.
+pub fn argument_at(arguments: [Argument], at: Size) -> read Argument? {
+  if at < arguments.size { return arguments[at] }
+
+  last = try arguments.last()
+  if last.is_repeatable { last } else { none }
 }
 
 fn check_value(value: Value, word: Text) {
@@ -167,7 +210,7 @@ fn read(command: Command, words: [Text]) -> Invocation {
   invocation
 }
 
-fn looks_like_option(word: Str) -> Bool { word.starts_with("-") and word != "-" }
+pub fn looks_like_option(word: Str) -> Bool { word.starts_with("-") and word != "-" }
 
 // Reads the letters of `-vq` or `-voFILE`.
 fn read_letters(options: [Option], letters: Str) -> List<Given> {
@@ -187,7 +230,7 @@ fn read_letters(options: [Option], letters: Str) -> List<Given> {
 }
 
 // A whole name wins over the longer names that it begins.
-fn find_long(options: [Option], typed: Str) -> Size {
+pub fn find_long(options: [Option], typed: Str) -> Size {
   claim if succeeds {
     result < options.size
       and (options[result].long == typed or matches_only(options, result, typed))

@@ -2,7 +2,7 @@
 import cli
 import io
 import system
-import ./command { tree }
+import ./command { Command, tree }
 import ./completion
 import ./description
 import ./help
@@ -10,6 +10,7 @@ import ./links { has_every_target, no_target_is_missing }
 import ./page { Page, are_pages_of }
 import ./problem { Problem }
 import ./reference
+import ./suggestion
 
 // Turns one description of a tool into its help screens, reference pages, usage lines and
 // completion table.
@@ -20,6 +21,8 @@ type Action =
   | screen(description: cli.File, command: List<Text>, Layout)  // print a command's help screen
   | pages(description: cli.File, Destination)  // write an HTML reference page for each command
   | completions(description: cli.File)  // print the table of what may be typed next
+  // print what fits the last of the words, which go after --
+  | suggest(description: cli.File, word: List<Text>)
 
 data Layout {
   width: Width = 80,  // wrap at this many columns
@@ -37,18 +40,22 @@ Layout is cli.Cli { width as "-w --width COLUMNS" }
 
 type Misuse { message: Text }
 
+data Loaded { tool: Command, pages: List<Page> }
+
 // The whole description is checked before anything is written, whichever part is asked for.
-fn load(file: cli.File) -> List<Page> {
+fn load(file: cli.File) -> Loaded {
   claim if succeeds {
-    any description.parse(_) returned tool { are_pages_of(result, tree(tool)) }
+    any description.parse(_) returned tool {
+      result.tool == tool and are_pages_of(result.pages, tree(tool))
+    }
   }
 
-  claim if succeeds { has_every_target(result) }
+  claim if succeeds { has_every_target(result.pages) }
 
   tool = description.parse(io.read(file.path()))
   pages = page.pages_of(tool)
   proof no_target_is_missing(tool, pages)
-  pages
+  Loaded { tool, pages }
 }
 
 // The words name a command without the tool's own name, so no words name the tool itself. Its
@@ -63,7 +70,7 @@ fn pages_under(pages: [Page], words: [Text]) -> List<Page> {
 }
 
 fn save_pages(source: cli.File, folder: Path) {
-  pages = load(source)
+  pages = load(source).pages
   for page in pages {
     name = reference.file_name(page.title())
     if io.is_same_file(source.path(), "{folder}/{name}") {
@@ -88,13 +95,17 @@ fn run(action: Action) {
 
   match action {
     :validate(file) => _ = load(file)
-    :usage(file, words) => for page in pages_under(load(file), words) {
+    :usage(file, words) => for page in pages_under(load(file).pages, words) {
       for line in page.usage { print("{line.text(page.title())}\n") }
     }
     :screen(file, words, layout) =>
-      print(help.screen(pages_under(load(file), words)[0], layout.width))
+      print(help.screen(pages_under(load(file).pages, words)[0], layout.width))
     :pages(file, destination) => save_pages(file, destination.out.path())
-    :completions(file) => print(completion.table_of(load(file)))
+    :completions(file) => print(completion.table_of(load(file).pages))
+    :suggest(file, words) => {
+      Loaded { tool, pages } = load(file)
+      print(suggestion.lines_for(tool, pages, words))
+    }
   }
 }
 

@@ -33,8 +33,14 @@ test "the rest of an entry whose first line is commented out is refused" with sc
         | for good, with no copy.
     """
   with_description(text, () => {
-    action =
-      each("screen tool", "validate tool", "usage tool", "completions tool", "pages tool -o out")
+    action = each(
+      "screen tool",
+      "validate tool",
+      "usage tool",
+      "completions tool",
+      "pages tool -o out",
+      "suggest tool -- -",
+    )
     expect run_command(action) == CommandResult {
       exit_code: 1,
       stderr: "helpgen: line 4: a | line can't continue an entry across a comment, so comment this "
@@ -235,6 +241,16 @@ test "the completion table goes to standard output" with scenarios {
     result = run_command("completions tool")
     expect result.exit_code == 0
       and result.stdout.lines()[1..] == ["git\tfirst\tcommand\tlog\t\t\t\t"]
+  })
+}
+
+test "every word after the first -- is the described tool's" with scenarios {
+  with_description("command t\n  option --help: Explain.\n  argument A file", () => {
+    expect run_command("suggest tool -- --help")
+      == CommandResult { stdout: "option\t--help\tExplain.\n" }
+    expect run_command(each("suggest tool", "suggest tool --", "suggest tool -- -- --help"))
+      == CommandResult { stdout: "file\tA\t\n" }
+    expect run_command("suggest tool -- -h -") == CommandResult {}
   })
 }
 
