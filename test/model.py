@@ -12,6 +12,7 @@ LETTERS = "aAbcdv1xyz"
 COMMAND_NAMES = ["a", "b", "a-b", "html", "tool"]
 CHOICES = ["air", "airmail", "sea", "a=b", "<b>", "é", "~", "a=~", "?", "[x]", "a\\b"]
 CHOICES += ["Air", "1", "K=v", "k=V", "K=", "=V", "V..."]  # Each is nearly in capitals.
+DASHED = ["-", "--", "-1", "--all"]  # Only an option can have these choices.
 CAPITALS = ["GET", "H:P", "UTF-8", "K=V", "K=V=A/B,C@D_2"]
 VALUES = ["x", "two words", "it's", "$HOME", "<b>", "", "-", "-5", '"', "#1", "*", "{a,b}", "~/x"]
 VALUES += ["A=1", "a=b=c", "="]
@@ -33,10 +34,10 @@ class WholeWord(str):
 class Value:
     """A placeholder, which may have choices."""
 
-    def __init__(self, rng, name):
+    def __init__(self, rng, name, choices=CHOICES):
         # Capitals after a = are part of the name, unless they're in a list of several choices.
         count = rng.choice([0, 0, 1, 2, 3])
-        self.choices = rng.sample(CHOICES + CAPITALS * (count > 1), count)
+        self.choices = rng.sample(choices + CAPITALS * (count > 1), count)
         self.name = f"{name}={rng.choice(CAPITALS)}" if count == 0 and rng.random() < 0.5 else name
         self.declaration = self.name + ("=" + "|".join(self.choices) if self.choices else "")
         self.kind = "choice" if self.choices else rng.choice(["placeholder", "file", "folder"])
@@ -56,7 +57,8 @@ class Option:
         self.name = self.names[-1]
         self.letter = letter if letter in self.names else ""
         self.long = long if long in self.names else ""
-        self.value = Value(rng, rng.choice(["V", "H:P"])) if rng.random() < 0.3 else None
+        has_value = rng.random() < 0.3
+        self.value = Value(rng, rng.choice(["V", "H:P"]), CHOICES + DASHED) if has_value else None
         odds = {"inherited": 0.6, "hidden": 0.1, "required": 0.05, "repeatable": 0.2}
         self.traits = [trait for trait in odds if rng.random() < odds[trait]]
 
@@ -218,25 +220,33 @@ class Command:
             if self.accepts(words := self.draw_example(given, rng)):
                 return words
 
-    def accepts(self, words):
+    def read(self, words):
+        """Returns the options with their values, and the operands, or None for a mistake."""
         letters = "".join(o.letter[1] + ":" * bool(o.value) for o in self.options if o.letter)
         longs = [o.long[2:] + "=" * bool(o.value) for o in self.options if o.long]
         if words[: len(self.path)] != self.path:
-            return False
+            return None
         rest = [WholeWord(word) for word in words[len(self.path) :]]
         try:
             pairs, operands = getopt.gnu_getopt(rest, letters, longs)
         except getopt.GetoptError:
-            return False
+            return None
         # getopt would take the next option as a forgotten value, which an example may not rely on.
         if any(isinstance(value, WholeWord) and re.match("-.", value) for _, value in pairs):
-            return False
+            return None
 
         uses = [(o, value) for o in self.options for name, value in pairs if name in o.names]
+        return uses, operands
+
+    def accepts(self, words, allowed=None):
+        """Whether it's a valid line. The sets of options that are allowed default to an example's."""
+        if not (reading := self.read(words)):
+            return False
+        uses, operands = reading
         given = [option for option, _ in uses]
         has_no_limit = any("repeatable" in argument.traits for argument in self.arguments)
         return (
-            set(given) in self.combinations(self.visible())
+            set(given) in (allowed or self.combinations(self.visible()))
             and all(given.count(option) == 1 or "repeatable" in option.traits for option in given)
             and all(option.value.fits(value) for option, value in uses if option.value)
             and len(operands) >= self.operand_counts()[0]
