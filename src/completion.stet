@@ -85,7 +85,7 @@ fn value_rows(when: Str, value: Value, summary: Str) -> List<Row> {
   value.choices.map(word => Row { when, kind, word, summary })
 }
 
-fn kind_of(value: Value) -> Kind {
+pub fn kind_of(value: Value) -> Kind {
   match value.mark {
     some(:file) => :file
     some(:folder) => :folder

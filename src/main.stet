@@ -2,6 +2,7 @@
 import cli
 import io
 import system
+import ./bash_script
 import ./command { Command, tree }
 import ./completion
 import ./description
@@ -23,6 +24,7 @@ type Action =
   | completions(description: cli.File)  // print the table of what may be typed next
   // print what fits the last of the words, which go after --
   | suggest(description: cli.File, word: List<Text>)
+  | bash(description: cli.File)  // print a script that gives the tool Tab completion in bash
 
 data Layout {
   width: Width = 80,  // wrap at this many columns
@@ -102,6 +104,7 @@ fn run(action: Action) {
       print(help.screen(pages_under(load(file).pages, words)[0], layout.width))
     :pages(file, destination) => save_pages(file, destination.out.path())
     :completions(file) => print(completion.table_of(load(file).pages))
+    :bash(file) => print(bash_script.script_for(load(file).tool))
     :suggest(file, words) => {
       Loaded { tool, pages } = load(file)
       print(suggestion.lines_for(tool, pages, words))

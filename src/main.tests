@@ -40,6 +40,7 @@ test "the rest of an entry whose first line is commented out is refused" with sc
       "completions tool",
       "pages tool -o out",
       "suggest tool -- -",
+      "bash tool",
     )
     expect run_command(action) == CommandResult {
       exit_code: 1,
@@ -282,5 +283,14 @@ test "a reader that goes away ends the tool with 141" with scenarios {
     process = start_command(each("usage tool", "screen tool", "completions tool"))
     process.close_output()
     expect process.wait_for_exit(1m) == 141
+  })
+}
+
+test "no script is written for a description that marks its choices" with scenarios {
+  with_description("command t\n  option -o OUT file\n  option -m MODE=a|b file\n", () => {
+    expect run_command("bash tool") == CommandResult {
+      exit_code: 1,
+      stderr: "helpgen: line 3: MODE has choices, so it can't be marked file\n",
+    }
   })
 }

@@ -61,7 +61,7 @@ fn can_add(command: Command, visible: Set<Size>, given: [Size], at: Size) -> Boo
 }
 
 // No later word can finish such an option, so its name alone is a dead end.
-fn needs_attached_value(option: Option) -> Bool {
+pub fn needs_attached_value(option: Option) -> Bool {
   option.value is some(value)
     and not value.choices.is_empty()
     and value.choices.all(choice => looks_like_option(choice))

@@ -30,7 +30,7 @@ expect_text out usage
 
 # Not every system has a device that's always full.
 if [ -c /dev/full ]; then
-  for action in usage screen completions; do
+  for action in usage screen completions bash; do
     expect_exit 2 sh -c '"$PROGRAM" "$1" tool > /dev/full' sh "$action"
     expect_text err 'the disk is full'
   done

@@ -1,0 +1,282 @@
+#
+# Text from the line or the description is only compared and printed. It must never reach eval,
+# compgen, arithmetic or a subscript, since each of those can run what it's given.
+
+# Readline will replace $2, which is only the end of the word if that has a =, a : or an open quote.
+_helpgen_complete_TOOL() {
+  # The subshell keeps our settings out of the user's shell. Its last line isn't a reply.
+  mapfile -t COMPREPLY <<< "$(_helpgen_replies_TOOL "${COMP_LINE:0:COMP_POINT}" "${2-}")"
+  unset 'COMPREPLY[-1]'
+}
+
+_helpgen_replies_TOOL() {
+  local IFS=' ' LC_ALL=C words=() offers=() lead= word written quote is_expanded
+  set -f +eu
+  shopt -u nocasematch
+
+  _helpgen_split_TOOL "$1" && ((${#words[@]} > 0)) && [[ $written == *"$2" ]] || return
+  _helpgen_suggest_TOOL "$word" "${words[@]:1}"
+
+  if [[ $COMP_TYPE == 63 ]]; then # A second Tab only lists the words.
+    ((${#offers[@]} > 0)) && printf '%s\n' "${offers[@]#"$lead"}"
+  else
+    _helpgen_insertions_TOOL "${written%"$2"}"
+  fi
+  echo end
+}
+
+# Reads $1 as the shell would, but expands nothing. Sets `words` to the finished words, and `word` to
+# the last one. `written` is how that was typed, `quote` is the quote that's still open, and
+# `is_expanded` says if the shell may change it. Fails inside a comment or a substitution.
+_helpgen_split_TOOL() {
+  local rest=$1 piece
+  words=() word= written= quote= is_expanded=
+  while [[ $rest ]]; do
+    piece=${rest:0:1}
+    case $quote:$rest in
+      :[$' \t\n']*)
+        [[ $written == '#'* ]] && return 1
+        [[ $written ]] && words+=("$word")
+        word= written= is_expanded= rest=${rest:1}
+        continue ;;
+      :\\$'\n'*) [[ $written ]] && written+=${rest:0:2}; rest=${rest:2}; continue ;;
+      :[\'\"]*) quote=$piece ;;
+      :\$\'*) piece=${rest:0:2} quote=\$\' ;;
+      :\$\"*) piece=${rest:0:2} quote=\" ;;
+      \':\'* | \":\"* | \$\':\'*) quote= ;;
+      \':*) piece=${rest%%\'*}; word+=$piece ;;
+      \$\':*)
+        [[ $rest =~ ^([^\'\\]|\\.)+ ]] || return 1
+        piece=$BASH_REMATCH; word+=${piece@E} ;;
+      :\\* | \":\\ | \":\\[$'$`"\\\n']*) piece=${rest:0:2}; [[ $piece == ?$'\n' ]] || word+=${piece:1} ;;
+      :\$[\(\{]* | \":\$[\(\{]* | :\`* | \":\`* | :[\<\>]\(*)
+        _helpgen_substitution_TOOL "$rest" || return 1
+        word+=$piece is_expanded=yes ;;
+      *)
+        piece=${rest:1}; piece=${rest:0:1}${piece%%[$' \t\n\'"\\$`<>&']*}
+        word+=$piece
+        [[ $piece == *[\$!]* || (! $quote && $piece == *[]*?}]*) ]] && is_expanded=yes ;;
+    esac
+    written+=$piece rest=${rest:${#piece}}
+  done
+  return 0
+}
+
+# Sets `piece` to the $(...), ${...}, <(...) or `...` that $1 begins with. Fails if it isn't closed.
+_helpgen_substitution_TOOL() {
+  local at char closers=
+  for ((at = 0; at < ${#1}; at++)); do
+    char=${1:at:1}
+    case ${closers:0:1}:$char in
+      "$char:$char")
+        closers=${closers:1}
+        [[ $closers ]] || { piece=${1:0:at+1}; return 0; } ;;
+      \':?) ;;
+      *:\\) ((at++)) ;;
+      \":?) ;;
+      *:[\'\"\`]) closers=$char$closers ;;
+      *:\() closers=")$closers" ;;
+      *:\{) closers="}$closers" ;;
+    esac
+  done
+  return 1
+}
+
+# Adds to `offers` what `helpgen suggest` would. $1 is the unfinished word, and the earlier ones follow.
+_helpgen_suggest_TOOL() {
+  local typed=$1 path= at name ruled_out=() possible=() operand_count=0
+  local awaiting= are_options_over= unmet left value
+  local -A known=()
+  shift
+
+  # The facts about a command. An option is a position in the arrays from `letters` to `rivals`. A
+  # value or an argument is its kind, and then any choices.
+  local subcommands letters longs values traits rivals demands arguments last_repeats
+  _helpgen_load_TOOL ''
+  while [[ $1 ]] && _helpgen_allows_TOOL "choice ${subcommands[*]}" "$1"; do
+    path+=${path:+ }$1
+    _helpgen_load_TOOL "$path"
+    shift
+  done
+
+  unmet=${demands[*]}
+  _helpgen_read_TOOL "$@" && _helpgen_search_TOOL "$unmet" || return
+  if [[ $are_options_over ]]; then
+    [[ ! $unmet ]] && _helpgen_argument_TOOL && _helpgen_offer_TOOL "$value" "$typed" dashed
+  elif [[ $awaiting ]]; then
+    [[ ${traits[awaiting]} != *hidden* ]] && _helpgen_offer_TOOL "${values[awaiting]}" "$typed"
+  elif [[ $typed == --*=* ]]; then
+    lead=${typed%%=*}=
+    _helpgen_find_TOOL "${typed%%=*}" && _helpgen_addable_TOOL "$at" &&
+      _helpgen_offer_TOOL "${values[at]}" "${typed#*=}" dashed
+  elif [[ $typed != -* && $# == 0 && ${subcommands[*]} ]]; then
+    _helpgen_offer_TOOL "choice ${subcommands[*]}" "$typed"
+  elif [[ $typed != -* ]] && _helpgen_argument_TOOL; then
+    _helpgen_offer_TOOL "$value" "$typed"
+  else
+    for at in "${!longs[@]}"; do
+      name=${longs[at]:-${letters[at]}}
+      [[ $name == "$typed"* && ${traits[at]} != *attached* ]] && _helpgen_addable_TOOL "$at" &&
+        offers+=("$name")
+    done
+  fi
+}
+
+# Offers the words for the value $1 that begin with $2, each after `lead`. They may only look like
+# options if $3 is given.
+_helpgen_offer_TOOL() {
+  local choice
+  case $1 in
+    choice*)
+      for choice in ${1#choice}; do
+        [[ $choice == "$2"* && ($3 || $choice != -?*) ]] && offers+=("$lead$choice")
+      done ;;
+  esac
+}
+
+# Reads the words after the command's name, and fails at a mistake.
+_helpgen_read_TOOL() {
+  local word
+  for word; do
+    if [[ $awaiting ]]; then
+      [[ $word != -?* ]] && _helpgen_attach_TOOL "$word" || return
+    elif [[ $are_options_over || $word != -?* ]]; then
+      _helpgen_argument_TOOL && _helpgen_allows_TOOL "$value" "$word" || return
+      ((++operand_count))
+    elif [[ $word == -- ]]; then
+      are_options_over=yes
+    elif [[ $word == --* ]]; then
+      _helpgen_give_TOOL "${word%%=*}" || return
+      [[ $word != *=* ]] || _helpgen_attach_TOOL "${word#*=}" || return
+    else
+      while [[ $word != - && ! $awaiting ]]; do
+        _helpgen_give_TOOL "${word:0:2}" || return
+        word=-${word:2}
+      done
+      [[ $word == - ]] || _helpgen_attach_TOOL "${word:1}" || return
+    fi
+  done
+}
+
+# Records that the option named $1 was typed, or fails if it can't be.
+_helpgen_give_TOOL() {
+  local rival
+  _helpgen_find_TOOL "$1" && [[ ! ${ruled_out[at]} ]] || return
+  [[ ${traits[at]} == *repeatable* ]] || ruled_out[at]=yes
+  for rival in ${rivals[at]}; do ruled_out[rival]=yes; done
+  _helpgen_narrow_TOOL "$unmet" "$at"
+  unmet=$left awaiting=${values[at]:+$at}
+}
+
+# Gives $1 to the option that awaits a value. Fails if there's none, or if it's a wrong choice.
+_helpgen_attach_TOOL() {
+  [[ $awaiting ]] && _helpgen_allows_TOOL "${values[awaiting]}" "$1" && awaiting=
+}
+
+# Whether the value $1 may be the word $2.
+_helpgen_allows_TOOL() {
+  [[ $1 != choice* || ($2 != *' '* && "${1#choice} " == *" $2 "*) ]]
+}
+
+# Sets `at` to the option that $1 names or abbreviates, or fails.
+_helpgen_find_TOOL() {
+  local found=()
+  for at in "${!longs[@]}"; do
+    [[ $1 == "${letters[at]}" || $1 == "${longs[at]}" ]] && return
+    [[ $1 == --?* && ${longs[at]} == "$1"* ]] && found+=("$at")
+  done
+  ((${#found[@]} == 1)) && at=${found[0]}
+}
+
+# Sets `value` to the next argument's, or fails if there's none.
+_helpgen_argument_TOOL() {
+  value=${arguments[operand_count]}
+  [[ ! $value && $last_repeats == true ]] && value=${arguments[-1]}
+  [[ $value ]]
+}
+
+# Whether the option $1 is visible, and the line could be finished with it.
+_helpgen_addable_TOOL() {
+  [[ ${traits[$1]} != *hidden* && ! ${ruled_out[$1]} ]] || return
+  [[ ${possible[$1]} ]] && return
+  _helpgen_narrow_TOOL "$unmet" "$1"
+  _helpgen_search_TOOL "$left"
+}
+
+# A demand such as ,3,x,5, needs one of its options, and has an x for each that's ruled out. Sets
+# `left` to what remains of the demands $1 once the option $2 is given.
+_helpgen_narrow_TOOL() {
+  local demand rival
+  left=
+  for demand in $1; do [[ $demand == *,$2,* ]] || left+=" $demand"; done
+  for rival in ${left:+${rivals[$2]}}; do left=${left//,$rival,/,x,}; done
+}
+
+# Whether the demands $1 can all be met. Keeps each answer in `known`, and marks the options that
+# led to a success in `possible`.
+_helpgen_search_TOOL() {
+  # Demands that are still as they were at first can be met as they would be on an empty line.
+  [[ $1 == *x* ]] || return 0
+  [[ ${known[$1]} ]] && return "${known[$1]}"
+
+  local demand options tightest fewest= option left
+  for demand in $1; do
+    [[ $demand == *x* ]] || continue
+    options=(${demand//[,x]/ })
+    [[ ! $fewest || ${#options[@]} -lt $fewest ]] && fewest=${#options[@]} tightest=${options[*]}
+  done
+  for option in $tightest; do
+    _helpgen_narrow_TOOL "$1" "$option"
+    _helpgen_search_TOOL "$left" && possible[option]=yes known[$1]=0 && return 0
+  done
+  known[$1]=1
+  return 1
+}
+
+# Prints, for each offer, the text that finishes it after $1, the part of the word that stays.
+_helpgen_insertions_TOOL() {
+  local offer ends=() common
+  _helpgen_split_TOOL "$1" && [[ ! $is_expanded && $1 != '#'* && $quote != \$\' ]] || return
+  for offer in "${offers[@]}"; do
+    [[ $offer == "$word"* ]] && ends+=("${offer:${#word}}")
+  done
+  ((${#ends[@]} > 0)) || return
+  _helpgen_escape_TOOL
+
+  # Readline inserts what all the replies begin with. If that would stop halfway through an escape,
+  # an empty pair of quotes makes the first reply differ sooner.
+  common=${ends[0]}
+  for offer in "${ends[@]}"; do
+    while [[ $offer != "$common"* ]]; do common=${common%?}; done
+  done
+  if [[ $quote != \' && ${common//'\\'} == *\\ ]]; then
+    ends[0]=${common%?}'""'${ends[0]:${#common}-1}
+  fi
+
+  # Readline takes a quote at either end of a reply for the opening or the closing one.
+  if [[ $quote ]]; then
+    ends=("${ends[@]/#"$quote"/"$quote$quote"}")
+    ends=("${ends[@]/%"$quote"/"$quote$quote"}")
+  fi
+  printf '%s\n' "${ends[@]}"
+}
+
+# Escapes each of `ends`, for a place where `quote` is open.
+_helpgen_escape_TOOL() {
+  local all=${ends[*]} specials char escaped
+  case $quote in
+    \') specials=$'\'\n' ;;
+    \") specials=$'\\"$`!\n' ;;
+    *) specials=$'\\\'"$`! \t#&()*;<>?[]^{|}~\n' ;;
+  esac
+  while [[ $specials ]]; do
+    char=${specials:0:1} specials=${specials:1}
+    [[ $all == *"$char"* ]] || continue
+    case $char in
+      $'\n') escaped=$quote\$\'\\n\'$quote ;;
+      [\'!]) escaped=$quote\\$char$quote ;;
+      *) escaped=\\$char ;;
+    esac
+    ends=("${ends[@]//"$char"/"$escaped"}")
+  done
+}
