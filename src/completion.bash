@@ -4,25 +4,33 @@
 
 # Readline will replace $2, which is only the end of the word if that has a =, a : or an open quote.
 _helpgen_complete_TOOL() {
-  # The subshell keeps our settings out of the user's shell. Its last line isn't a reply.
+  # The subshell keeps our settings out of the user's shell. Its last line isn't a reply, but says
+  # whether the word may go on, as a folder's name does.
   mapfile -t COMPREPLY <<< "$(_helpgen_replies_TOOL "${COMP_LINE:0:COMP_POINT}" "${2-}")"
+  [[ ${COMPREPLY[-1]} != unfinished ]] || compopt -o nospace
   unset 'COMPREPLY[-1]'
 }
 
 _helpgen_replies_TOOL() {
-  local IFS=' ' LC_ALL=C words=() offers=() lead= word written quote is_expanded
+  local IFS=' ' LC_ALL=C words=() offers=() lead= home= ending=finished
+  local word written quote is_expanded
+  unset GLOBIGNORE
   set -f +eu
-  shopt -u nocasematch
+  shopt -s dotglob nullglob
+  shopt -u failglob nocaseglob nocasematch
+  ((BASH_VERSINFO[0] * 100 + BASH_VERSINFO[1] < 502)) || shopt -u globskipdots
 
   _helpgen_split_TOOL "$1" && ((${#words[@]} > 0)) && [[ $written == *"$2" ]] || return
+  [[ $written == '~/'* ]] && home=~/
   _helpgen_suggest_TOOL "$word" "${words[@]:1}"
 
   if [[ $COMP_TYPE == 63 ]]; then # A second Tab only lists the words.
-    ((${#offers[@]} > 0)) && printf '%s\n' "${offers[@]#"$lead"}"
+    offers=("${offers[@]#"$lead"}")
+    ((${#offers[@]} > 0)) && printf '%s\n' "${offers[@]//$'\n'/?}"
   else
     _helpgen_insertions_TOOL "${written%"$2"}"
   fi
-  echo end
+  echo "$ending"
 }
 
 # Reads $1 as the shell would, but expands nothing. Sets `words` to the finished words, and `word` to
@@ -131,7 +139,29 @@ _helpgen_offer_TOOL() {
       for choice in ${1#choice}; do
         [[ $choice == "$2"* && ($3 || $choice != -?*) ]] && offers+=("$lead$choice")
       done ;;
+    file | folder) _helpgen_offer_paths_TOOL "$@" ;;
   esac
+}
+
+# Does that for a file or a folder. `home` is what the shell will make of a leading ~/, if there's one.
+_helpgen_offer_paths_TOOL() {
+  local name=${2##*/} folder place paths path
+  folder=${2:0:${#2}-${#name}} place=$folder
+  [[ $home ]] && place=$home${folder:2}
+  set +f
+  paths=("$place$name"*)
+  set -f
+
+  lead+=$folder
+  for path in "${paths[@]}"; do
+    name=${path##*/}
+    if [[ -d $path ]]; then
+      name+=/ ending=unfinished
+    elif [[ $1 == folder ]]; then
+      continue
+    fi
+    if [[ ! $3 && $folder$name == -* ]]; then offers+=("./$lead$name"); else offers+=("$lead$name"); fi
+  done
 }
 
 # Reads the words after the command's name, and fails at a mistake.
@@ -242,6 +272,7 @@ _helpgen_insertions_TOOL() {
   done
   ((${#ends[@]} > 0)) || return
   _helpgen_escape_TOOL
+  [[ $home && ! $1 ]] && ends=("${ends[@]/#'\~/'/'~/'}")
 
   # Readline inserts what all the replies begin with. If that would stop halfway through an escape,
   # an empty pair of quotes makes the first reply differ sooner.

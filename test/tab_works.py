@@ -15,11 +15,17 @@ DESCRIPTION = """command t
   option --at PLACE=host:80|host:9|me@home|k=v|x=|$v:a
   option --pair P=a$x|a"y
   option --secret hidden
+  option --in FILE file
+  option --out DIR folder
 """
 DESCRIPTION += "".join(
     f"  option --begins{at} V={odd}z\n  option --has{at} V=a{odd}z\n  option --ends{at} V=a{odd}|b\n"
     for at, odd in enumerate(ODD)
 )
+ODD_NAMES = [odd for odd in ODD if odd not in "./"] + ["|", " ", "a\tb", "a\nb\n", "\udcff"]
+FILES = ["notes.txt", "docs/one", "docs/.dot", "docs/old/x", "my docs/a b", "a:b=c", "-x", "~/tilde"]
+FILES += [f"odd/{at}/{name}" for at, name in enumerate(ODD_NAMES)]
+FILES += [f"odd/in{at}/{name}/z" for at, name in enumerate(ODD_NAMES)]
 
 
 def load(bash, description):
@@ -75,9 +81,44 @@ def check_odd_choices(bash):
         expect(bash, f"t --pair {quote}\t{quote} x", "--pair", "a", "x")
 
 
+def make_files():
+    for path in FILES:
+        os.makedirs(os.path.dirname(f"home/{path}"), exist_ok=True)
+        open(f"home/{path}", "w").close()
+    os.symlink("my docs", "home/link")
+    os.symlink("nowhere", "home/broken")
+
+
+def check_files(bash):
+    expect(bash, "t --in no	--out do	x", "--in", "notes.txt", "--out", "docs/x")
+    expect(bash, "t --in=my		x", "--in=my docs/a b", "x")
+    expect(bash, "t --in 'my		x", "--in", "my docs/a b", "x")
+    expect(bash, "t --in=a:	x", "--in=a:b=c", "x")
+    expect(bash, "t --out li	 --in br	x", "--out", "link/", "--in", "broken", "x")
+    expect(bash, "t --out docs/..	my	", "--out", "docs/../my docs/")
+    expect(bash, "t --in ~/my		", "--in", os.path.abspath("home/my docs/a b"))
+    expect(bash, "t --in ~/a:	", "--in", os.path.abspath("home/a:b=c"))
+    expect(bash, "t --in '~/	", "--in", "~/tilde")
+    expect(bash, "t --in=~/	", "--in=~/tilde")
+    expect(bash, "t --in -	", "--in", "./-x")
+    expect(bash, "t --in=-	", "--in=-x")
+    expect(bash, "t --out no	 --to no	", "--out", "no", "--to", "no")
+    expect(bash, "t --nope --in no	", "--nope", "--in", "no")
+    assert bash.listed("t --in docs/") == [".dot", "old/", "one"]
+    assert bash.listed("t --out=docs/") == ["old/"]
+    assert bash.listed("t --in N") == bash.listed("t --in '*") == bash.listed("t --to ") == []
+
+
+def check_odd_files(bash):
+    for quote in ["", "'", '"']:
+        for at, name in enumerate(ODD_NAMES):
+            expect(bash, f"t --in {quote}odd/{at}/	x", "--in", f"odd/{at}/{name}", "x")
+            expect(bash, f"t --in={quote}odd/in{at}/		x", f"--in=odd/in{at}/{name}/z", "x")
+
+
 def check_nothing_runs(bash):
     for trap in ["$(>ran)", "`>ran`", "a[$(>ran)]", "${x[$(>ran)]}", "<(>ran)", "$(>ran)/"]:
-        for start in ["", "-", "--", "--to ", "--size ", "--size="]:
+        for start in ["", "-", "--", "--to ", "--size ", "--size=", "--in ", "--in ~/", "--out="]:
             for word in [trap, f"'{trap}'", f'"{trap}"']:
                 bash.enter(f"t {start}{word}\t --si\t\x15")
 
@@ -90,7 +131,7 @@ def check_side_by_side(bash):
         expect(bash, f"{tool} \t", f"--only{at}")
 
 
-os.mkdir("home")
+make_files()
 ODD_SETTINGS = "set -uf; shopt -s nocasematch nocaseglob failglob extglob; IFS=a GLOBIGNORE='*'"
 for settings in ["", ODD_SETTINGS]:
     with Bash("home") as bash:
@@ -100,6 +141,8 @@ for settings in ["", ODD_SETTINGS]:
         before = bash.enter("shopt -p; set +o; echo ${!w@} ${!a@} ${!o@} $LC_ALL")
         check_words(bash)
         check_odd_choices(bash)
+        check_files(bash)
+        check_odd_files(bash)
         check_nothing_runs(bash)
         assert bash.enter("shopt -p; set +o; echo ${!w@} ${!a@} ${!o@} $LC_ALL") == before
 assert not os.path.exists("home/ran")
