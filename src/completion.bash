@@ -13,7 +13,7 @@ _helpgen_complete_TOOL() {
 
 _helpgen_replies_TOOL() {
   local IFS=' ' LC_ALL=C words=() offers=() lead= home= ending=finished
-  local word written quote is_expanded
+  local word written quote is_expanded is_target
   unset GLOBIGNORE
   set -f +eu
   shopt -s dotglob nullglob
@@ -22,7 +22,11 @@ _helpgen_replies_TOOL() {
 
   _helpgen_split_TOOL "$1" && ((${#words[@]} > 0)) && [[ $written == *"$2" ]] || return
   [[ $written == '~/'* ]] && home=~/
-  _helpgen_suggest_TOOL "$word" "${words[@]:1}"
+  if [[ $is_target ]]; then
+    _helpgen_offer_TOOL file "$word" dashed
+  else
+    _helpgen_suggest_TOOL "$word" "${words[@]:1}"
+  fi
 
   if [[ $COMP_TYPE == 63 ]]; then # A second Tab only lists the words.
     offers=("${offers[@]#"$lead"}")
@@ -35,17 +39,18 @@ _helpgen_replies_TOOL() {
 
 # Reads $1 as the shell would, but expands nothing. Sets `words` to the finished words, and `word` to
 # the last one. `written` is how that was typed, `quote` is the quote that's still open, and
-# `is_expanded` says if the shell may change it. Fails inside a comment or a substitution.
+# `is_expanded` says if the shell may change it. Redirections are left out of `words`, and `is_target`
+# says if the last word belongs to one. Fails inside a comment or a substitution.
 _helpgen_split_TOOL() {
   local rest=$1 piece
-  words=() word= written= quote= is_expanded=
+  local redirection='^(<<[<-]?|<[>&]?|>[>|&]?|&>>?)' descriptor='^([0-9]+|\{[A-Za-z0-9_]+})$'
+  words=() word= written= quote= is_expanded= is_target=
   while [[ $rest ]]; do
     piece=${rest:0:1}
     case $quote:$rest in
       :[$' \t\n']*)
-        [[ $written == '#'* ]] && return 1
-        [[ $written ]] && words+=("$word")
-        word= written= is_expanded= rest=${rest:1}
+        _helpgen_end_word_TOOL || return 1
+        rest=${rest:1}
         continue ;;
       :\\$'\n'*) [[ $written ]] && written+=${rest:0:2}; rest=${rest:2}; continue ;;
       :[\'\"]*) quote=$piece ;;
@@ -60,6 +65,11 @@ _helpgen_split_TOOL() {
       :\$[\(\{]* | \":\$[\(\{]* | :\`* | \":\`* | :[\<\>]\(*)
         _helpgen_substitution_TOOL "$rest" || return 1
         word+=$piece is_expanded=yes ;;
+      :[\<\>]* | :\&\>*)
+        [[ $piece != '&' && $written =~ $descriptor ]] && written=
+        _helpgen_end_word_TOOL && [[ $rest =~ $redirection ]] || return 1
+        rest=${rest:${#BASH_REMATCH}} is_target=yes
+        continue ;;
       *)
         piece=${rest:1}; piece=${rest:0:1}${piece%%[$' \t\n\'"\\$`<>&']*}
         word+=$piece
@@ -68,6 +78,15 @@ _helpgen_split_TOOL() {
     written+=$piece rest=${rest:${#piece}}
   done
   return 0
+}
+
+_helpgen_end_word_TOOL() {
+  [[ $written == '#'* ]] && return 1
+  if [[ $written ]]; then
+    [[ $is_target ]] || words+=("$word")
+    is_target=
+  fi
+  word= written= is_expanded=
 }
 
 # Sets `piece` to the $(...), ${...}, <(...) or `...` that $1 begins with. Fails if it isn't closed.

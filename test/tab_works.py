@@ -22,6 +22,7 @@ DESCRIPTION += "".join(
     f"  option --begins{at} V={odd}z\n  option --has{at} V=a{odd}z\n  option --ends{at} V=a{odd}|b\n"
     for at, odd in enumerate(ODD)
 )
+REDIRECTIONS = [">log", "> 'a log'", "2>>log", "<notes.txt", ">|log", "<>log", "<<< x", "{fd}>log"]
 ODD_NAMES = [odd for odd in ODD if odd not in "./"] + ["|", " ", "a\tb", "a\nb\n", "\udcff"]
 FILES = ["notes.txt", "docs/one", "docs/.dot", "docs/old/x", "my docs/a b", "a:b=c", "-x", "~/tilde"]
 FILES += [f"odd/{at}/{name}" for at, name in enumerate(ODD_NAMES)]
@@ -116,9 +117,30 @@ def check_odd_files(bash):
             expect(bash, f"t --in={quote}odd/in{at}/		x", f"--in=odd/in{at}/{name}/z", "x")
 
 
+def check_redirections(bash):
+    for redirection in REDIRECTIONS:
+        expect(bash, f"t {redirection} --si\tsm\t", "--size", "small")
+        expect(bash, f"t --size {redirection} sm\t", "--size", "small")
+    expect(bash, "t --to a>log --si\t", "--to", "a", "--size")
+    expect(bash, "t --to '2'>log --si\t", "--to", "2", "--size")
+    expect(bash, "t --to 2 >log --si\t", "--to", "2", "--size")
+    expect(bash, "t --to '>' --si\t", "--to", ">", "--size")
+    expect(bash, "t --to \\< --si\t", "--to", "<", "--size")
+    for start in ["t <", "t > ", "t 2>>", "t >|", "t --nope >", "t --size <", "t --out>"]:
+        assert bash.listed(start + "docs/o") == ["old/", "one"], start
+    expect(bash, "t <my\t\tx", "x")
+    expect(bash, "t < -\tx", "x")
+
+    # Bash 5.2 takes this & for the end of the command, and so never passes such a line on.
+    for redirection in ["2>&1", ">&2", "&>log", "&>>log", "<&-"]:
+        line = f"t --size {redirection} sm"
+        call = f"COMP_LINE='{line}' COMP_POINT={len(line)} _helpgen_complete_t t sm"
+        assert bash.enter(call + '; echo "${COMPREPLY[@]}"').endswith("\nsmall\n"), line
+
+
 def check_nothing_runs(bash):
     for trap in ["$(>ran)", "`>ran`", "a[$(>ran)]", "${x[$(>ran)]}", "<(>ran)", "$(>ran)/"]:
-        for start in ["", "-", "--", "--to ", "--size ", "--size=", "--in ", "--in ~/", "--out="]:
+        for start in ["", "-", "--", "--to ", "--size ", "--size=", "--in ", "--in ~/", "--out=", ">"]:
             for word in [trap, f"'{trap}'", f'"{trap}"']:
                 bash.enter(f"t {start}{word}\t --si\t\x15")
 
@@ -143,6 +165,7 @@ for settings in ["", ODD_SETTINGS]:
         check_odd_choices(bash)
         check_files(bash)
         check_odd_files(bash)
+        check_redirections(bash)
         check_nothing_runs(bash)
         assert bash.enter("shopt -p; set +o; echo ${!w@} ${!a@} ${!o@} $LC_ALL") == before
 assert not os.path.exists("home/ran")
