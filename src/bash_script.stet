@@ -23,9 +23,7 @@ fn add_cases(edit script: Text, command: Command) {
   options = if command.is_group { [] } else { command.options[..] }
   rules = if command.is_group { [] } else { command.rules[..] }
   rivals = Conflicts.stated_by(rules, options.size).of
-  demands = rules.filter(rule => rule.is_required).map(rule => {
-    ",{joined(rule.options.filter(at => not options[at].is_hidden), ",")},"
-  })
+  demands = rules.filter(rule => rule.is_required).map(rule => ",{joined(rule.options, ",")},")
 
   script.add("  {quoted(command.path[1..].join(" "))})\n")
   add_array(edit script, "subcommands", command.subcommands.map(sub => Text(sub.name())))

@@ -28,9 +28,10 @@ _helpgen_replies_TOOL() {
     _helpgen_suggest_TOOL "$word" "${words[@]:1}"
   fi
 
-  if [[ $COMP_TYPE == 63 ]]; then # A second Tab only lists the words.
+  # A second Tab only lists the words. But readline may insert a lone one even then.
+  if [[ $COMP_TYPE == 63 ]] && ((${#offers[@]} > 1)); then
     offers=("${offers[@]#"$lead"}")
-    ((${#offers[@]} > 0)) && printf '%s\n' "${offers[@]//$'\n'/?}"
+    printf '%s\n' "${offers[@]//$'\n'/?}"
   else
     _helpgen_insertions_TOOL "${written%"$2"}"
   fi
@@ -261,8 +262,8 @@ _helpgen_narrow_TOOL() {
   for rival in ${left:+${rivals[$2]}}; do left=${left//,$rival,/,x,}; done
 }
 
-# Whether the demands $1 can all be met. Keeps each answer in `known`, and marks the options that
-# led to a success in `possible`.
+# Whether visible options can meet all of the demands $1. Keeps each answer in `known`, and marks the
+# options that led to a success in `possible`.
 _helpgen_search_TOOL() {
   # Demands that are still as they were at first can be met as they would be on an empty line.
   [[ $1 == *x* ]] || return 0
@@ -275,6 +276,7 @@ _helpgen_search_TOOL() {
     [[ ! $fewest || ${#options[@]} -lt $fewest ]] && fewest=${#options[@]} tightest=${options[*]}
   done
   for option in $tightest; do
+    [[ ${traits[option]} == *hidden* ]] && continue
     _helpgen_narrow_TOOL "$1" "$option"
     _helpgen_search_TOOL "$left" && possible[option]=yes known[$1]=0 && return 0
   done

@@ -24,7 +24,8 @@ DESCRIPTION += "".join(
 )
 REDIRECTIONS = [">log", "> 'a log'", "2>>log", "<notes.txt", ">|log", "<>log", "<<< x", "{fd}>log"]
 ODD_NAMES = [odd for odd in ODD if odd not in "./"] + ["|", " ", "a\tb", "a\nb\n", "\udcff"]
-FILES = ["notes.txt", "docs/one", "docs/.dot", "docs/old/x", "my docs/a b", "a:b=c", "-x", "~/tilde"]
+FILES = ["notes.txt", "docs/one", "docs/.dot", "docs/new/x", "docs/old/x"]
+FILES += ["my docs/a b", "a:b=c", "-x", "~/tilde"]
 FILES += [f"odd/{at}/{name}" for at, name in enumerate(ODD_NAMES)]
 FILES += [f"odd/in{at}/{name}/z" for at, name in enumerate(ODD_NAMES)]
 
@@ -81,6 +82,9 @@ def check_odd_choices(bash):
             expect(bash, f"t --ends{at} {quote}a\tx", f"--ends{at}", f"a{odd}", "x")
         expect(bash, f"t --pair {quote}\t{quote} x", "--pair", "a", "x")
 
+    # After a Tab that found nothing, the key that lists words inserts one if it's the only one.
+    expect(bash, "t --pair z\t\ba\\$\x1b?", "--pair", "a$x")
+
 
 def make_files():
     for path in FILES:
@@ -105,9 +109,10 @@ def check_files(bash):
     expect(bash, "t --in=-	", "--in=-x")
     expect(bash, "t --out no	 --to no	", "--out", "no", "--to", "no")
     expect(bash, "t --nope --in no	", "--nope", "--in", "no")
-    assert bash.listed("t --in docs/") == [".dot", "old/", "one"]
-    assert bash.listed("t --out=docs/") == ["old/"]
-    assert bash.listed("t --in N") == bash.listed("t --in '*") == bash.listed("t --to ") == []
+    assert bash.listed("t --in docs/") == [".dot", "new/", "old/", "one"]
+    assert bash.listed("t --out=docs/") == ["new/", "old/"]
+    expect(bash, "t --in N\t --out '*\t'", "--in", "N", "--out", "*")
+    assert bash.listed("t --to ") == []
 
 
 def check_odd_files(bash):
@@ -145,6 +150,11 @@ def check_nothing_runs(bash):
                 bash.enter(f"t {start}{word}\t --si\t\x15")
 
 
+def check_hidden_choice(bash):
+    load(bash, "command h\n  option -a\n  option -b hidden\n  option -c\n  one-of -a -b")
+    expect(bash, "h -b \t", "-b", "-c")
+
+
 def check_side_by_side(bash):
     tools = ["a-b", "a_b", "a.b", "a_hb"]
     for at, tool in enumerate(tools):
@@ -160,6 +170,7 @@ for settings in ["", ODD_SETTINGS]:
         bash.enter(settings)
         load(bash, DESCRIPTION)
         check_side_by_side(bash)
+        check_hidden_choice(bash)
         before = bash.enter("shopt -p; set +o; echo ${!w@} ${!a@} ${!o@} $LC_ALL")
         check_words(bash)
         check_odd_choices(bash)
