@@ -18,14 +18,18 @@ pub fn script_for(tool: Command) -> Text {
   script
 }
 
+// A case matches the earlier words if they begin with its command's names, so deeper ones go first.
 fn add_cases(edit script: Text, command: Command) {
+  for subcommand in command.subcommands { add_cases(edit script, subcommand) }
+
   // A group can't be run, so it takes no options.
   options = if command.is_group { [] } else { command.options[..] }
   rules = if command.is_group { [] } else { command.rules[..] }
   rivals = Conflicts.stated_by(rules, options.size).of
   demands = rules.filter(rule => rule.is_required).map(rule => ",{joined(rule.options, ",")},")
 
-  script.add("  {quoted(command.path[1..].join(" "))})\n")
+  names = command.path[1..].map(name => "{name} ")
+  script.add("  {quoted(names.join(""))}*)\n    depth={names.size}\n")
   add_array(edit script, "subcommands", command.subcommands.map(sub => Text(sub.name())))
   add_array(edit script, "letters", options.map(option => option.short else ""))
   add_array(edit script, "longs", options.map(option => option.long else ""))
@@ -35,7 +39,6 @@ fn add_cases(edit script: Text, command: Command) {
   add_array(edit script, "demands", demands)
   add_array(edit script, "arguments", command.arguments.map(argument => spelled(argument.value)))
   script.add("    last_repeats={command.arguments.any(argument => argument.is_repeatable)} ;;\n")
-  for subcommand in command.subcommands { add_cases(edit script, subcommand) }
 }
 
 fn traits_of(option: Option) -> Text {

@@ -112,23 +112,19 @@ _helpgen_substitution_TOOL() {
 
 # Adds to `offers` what `helpgen suggest` would. $1 is the unfinished word, and the earlier ones follow.
 _helpgen_suggest_TOOL() {
-  local typed=$1 path= at name ruled_out=() possible=() operand_count=0
+  local typed=$1 at name ruled_out=() possible=() operand_count=0
   local awaiting= are_options_over= unmet left value
   local -A known=()
   shift
 
   # The facts about a command. An option is a position in the arrays from `letters` to `rivals`. A
   # value or an argument is its kind, and then any choices.
-  local subcommands letters longs values traits rivals demands arguments last_repeats
-  _helpgen_load_TOOL ''
-  while [[ $1 ]] && _helpgen_allows_TOOL "choice ${subcommands[*]}" "$1"; do
-    path+=${path:+ }$1
-    _helpgen_load_TOOL "$path"
-    shift
-  done
+  local depth subcommands letters longs values traits rivals demands arguments last_repeats
+  _helpgen_load_TOOL "${*// /?} "
+  shift "$depth"
 
   unmet=${demands[*]}
-  _helpgen_read_TOOL "$@" && _helpgen_search_TOOL "$unmet" || return
+  _helpgen_read_TOOL "$@" && _helpgen_search_TOOL "$unmet" forced || return
   if [[ $are_options_over ]]; then
     [[ ! $unmet ]] && _helpgen_argument_TOOL && _helpgen_offer_TOOL "$value" "$typed" dashed
   elif [[ $awaiting ]]; then
@@ -263,22 +259,29 @@ _helpgen_narrow_TOOL() {
 }
 
 # Whether visible options can meet all of the demands $1. Keeps each answer in `known`, and marks the
-# options that led to a success in `possible`.
+# options that led to a success in `possible`. $2 is given if the search has had no choice so far.
 _helpgen_search_TOOL() {
   # Demands that are still as they were at first can be met as they would be on an empty line.
   [[ $1 == *x* ]] || return 0
   [[ ${known[$1]} ]] && return "${known[$1]}"
 
-  local demand options tightest fewest= option left
+  local demand options tightest fewest= option left rival is_forced=
   for demand in $1; do
     [[ $demand == *x* ]] || continue
     options=(${demand//[,x]/ })
     [[ ! $fewest || ${#options[@]} -lt $fewest ]] && fewest=${#options[@]} tightest=${options[*]}
   done
+
+  # Every valid line has such an option, so its rivals need no search of their own.
+  if [[ $2 && $fewest == 1 ]]; then
+    is_forced=yes
+    for rival in ${rivals[tightest]}; do ruled_out[rival]=yes; done
+  fi
+
   for option in $tightest; do
     [[ ${traits[option]} == *hidden* ]] && continue
     _helpgen_narrow_TOOL "$1" "$option"
-    _helpgen_search_TOOL "$left" && possible[option]=yes known[$1]=0 && return 0
+    _helpgen_search_TOOL "$left" "$is_forced" && possible[option]=yes known[$1]=0 && return 0
   done
   known[$1]=1
   return 1

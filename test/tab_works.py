@@ -155,6 +155,14 @@ def check_hidden_choice(bash):
     expect(bash, "h -b \t", "-b", "-c")
 
 
+def check_command_names(bash):
+    load(bash, "command n\n  command a\n    command b\n      option -x\n  command ab\n    option -y")
+    expect(bash, "n a \t\t", "a", "b", "-x")
+    expect(bash, "n ab \t", "ab", "-y")
+    expect(bash, "n 'a b' \t", "a b")
+    expect(bash, "n '' ab \t", "", "ab")
+
+
 def check_side_by_side(bash):
     tools = ["a-b", "a_b", "a.b", "a_hb"]
     for at, tool in enumerate(tools):
@@ -170,6 +178,7 @@ for settings in ["", ODD_SETTINGS]:
         bash.enter(settings)
         load(bash, DESCRIPTION)
         check_side_by_side(bash)
+        check_command_names(bash)
         check_hidden_choice(bash)
         before = bash.enter("shopt -p; set +o; echo ${!w@} ${!a@} ${!o@} $LC_ALL")
         check_words(bash)
