@@ -1,7 +1,7 @@
 // Picks the rows of the completion table that fit a line that's being typed.
 import ./command { Command, Option }
 import ./completion { Row, argument_rows, option_row, option_value_rows, subcommand_rows }
-import ./dead_ends { can_finish }
+import ./dead_ends { Line, can_finish, finishes, has_finish }
 import ./invocation { Progress, argument_at, find_long, looks_like_option, read_unfinished }
 import ./page { Page }
 import ./rules { find_breach }
@@ -23,14 +23,35 @@ fn command_named(command: Command, words: [Text]) -> read Command {
   command_named(command.subcommands[at], words[1..])
 }
 
+// A description is refused if a command has no way to run, so that case needs no promise.
+spec fn is_no_dead_end(command: Command, page: Page, given: [Size]) -> Bool {
+  not has_finish(command.rules, visible_on(page), [])
+    or has_finish(command.rules, visible_on(page), given)
+}
+
+fn visible_on(page: Page) -> Set<Size> { Set.of(page.options.map(listing => listing.at)) }
+
 // The rows come from the page, which has nothing hidden.
 fn rows_at(command: Command, page: Page, progress: Progress, typed: Str) -> List<Row> {
+  claim result.is_empty() or is_no_dead_end(command, page, progress.options)
+  claim every row in result {
+    if row.kind is :option {
+      any listing in page.options {
+        row.word == (listing.option.long else listing.option.short)
+          and listing.at < command.options.size
+          and (command.options[listing.at].is_repeatable or not progress.options.has(listing.at))
+          and is_no_dead_end(command, page, progress.options + [listing.at])
+      }
+    }
+  }
+
+  visible = visible_on(page)
   if progress.are_options_over {
     if find_breach(command.rules, progress.options) is not none { return [] }
+    prove finishes(command.rules, visible, progress.options, Line { options: progress.options })
     return matching(next_argument_rows(page, progress), typed)
   }
 
-  visible = Set.of(page.options.map(listing => listing.at))
   if not can_finish(command.rules, visible, progress.options) { return [] }
 
   if progress.awaiting_value is some(at) {
