@@ -32,6 +32,7 @@ spec fn has_no_clash(rules: [Rule], options: [Size]) -> Bool {
   }
 }
 
+// Whether the option is visible, and shares no rule with one that's given.
 spec fn is_open(rules: [Rule], visible: Set<Size>, given: [Size], option: Size) -> Bool {
   visible.has(option) and every rule in rules {
     if rule.options.has(option) { not touches(rule, given) }
@@ -83,14 +84,6 @@ pub fn can_finish(rules: [Rule], visible: Set<Size>, given: [Size]) -> Bool {
     finish_meets_rest(rules, visible, given, line)
   }
 
-  prove every line: Line {
-    if finishes(rules, visible, [], line) {
-      has_no_clash(rules, line.options) and meets_rest(rules, visible, [], line)
-    }
-  } by {
-    finish_meets_rest(rules, visible, [], line)
-  }
-
   if rules.any(rule => rule.find_breach(given) is some(:together(_, _))) { return false }
 
   var hopeless = Set<List<List<Size>>>()
@@ -128,7 +121,6 @@ fn search(
         has_finish(rules, visible, given)
       }
     } by {
-      prove meets(demands, line)
       open_options_finish(rules, visible, given, line)
     }
 
@@ -136,14 +128,12 @@ fn search(
   }
 
   for at, option in tightest {
-    invariant are_hopeless(rules, hopeless)
     invariant every line: Line {
       if has_no_clash(rules, line.options) and meets_rest(rules, visible, given, line) {
         every tried in tightest[..at] { not line.options.has(tried) }
       }
     }
 
-    prove is_open(rules, visible, given, option)
     proof after_choosing(rules, visible, given, option)
     if search(rules, visible, at_first, given + [option], edit hopeless) { return true }
   }
@@ -173,15 +163,7 @@ fn demands_after(rules: [Rule], visible: Set<Size>, given: [Size]) -> List<List<
   }
 
   var demands = List<List<Size>>()
-  prove every option: Size {
-    is_open(rules, visible, given, option) == (visible.has(option) and not ruled_out.has(option))
-  }
-
   for at, rule in rules {
-    invariant every demand in demands {
-      every option in demand { is_open(rules, visible, given, option) }
-    }
-
     invariant every line: Line {
       meets(demands, line)
         == every done in rules[..at] { meets_rule(rules, visible, given, done, line) }
@@ -200,6 +182,7 @@ proof fn finish_meets_rest(rules: [Rule], visible: Set<Size>, given: [Size], lin
   claim has_no_clash(rules, line.options) and meets_rest(rules, visible, given, line)
 }
 
+// The given options and the line's open ones make a valid line together.
 proof fn open_options_finish(rules: [Rule], visible: Set<Size>, given: [Size], line: Line) {
   require has_no_clash(rules, given),
     has_no_clash(rules, line.options),
@@ -227,9 +210,5 @@ proof fn after_choosing(rules: [Rule], visible: Set<Size>, given: [Size], option
         and meets_rest(rules, visible, given, line) {
       meets_rest(rules, visible, given + [option], line)
     }
-  }
-
-  prove every line: Line {
-    if finishes(rules, visible, given + [option], line) { finishes(rules, visible, given, line) }
   }
 }
