@@ -311,6 +311,7 @@ _helpgen_insertions_TOOL() {
   # Readline takes a quote at either end of a reply for the opening or the closing one.
   if [[ $quote ]]; then
     ends=("${ends[@]/#"$quote"/"$quote$quote"}")
+    [[ ${ends[*]} ]] || ends=("$quote") # Or it wouldn't close a quote that has nothing after it.
     ends=("${ends[@]/%"$quote"/"$quote$quote"}")
   fi
   printf '%s\n' "${ends[@]}"

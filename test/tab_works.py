@@ -61,6 +61,7 @@ def check_words(bash):
     expect(bash, "t '--si'=\"sm\tx", "--si=small", "x")
     expect(bash, "t '--si=sm\tx", "--si=small", "x")
     expect(bash, "t --size 's'm\t", "--size", "small")
+    expect(bash, "t --size small'\tx", "--size", "small", "x")
     expect(bash, "t --at h\t8\t", "--at", "host:80")
     expect(bash, "t --at=me@h\t", "--at=me@home")
     expect(bash, "t --at=k=\t", "--at=k=v")
