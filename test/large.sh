@@ -20,6 +20,9 @@ awk 'BEGIN {
 expect_count "usage lines" "$("$PROGRAM" usage many | wc -l)" 4001
 expect_count "table rows" "$("$PROGRAM" completions many | wc -l)" 142001
 expect_count "listed options" "$("$PROGRAM" screen many c1999 | grep -c '^  --')" 50
+expect_count suggestions "$("$PROGRAM" suggest many -- c1999 --own1 x - | wc -l)" 47
+"$PROGRAM" bash many > script
+bash -n script
 "$PROGRAM" pages many --out site
 expect_count pages "$(ls site | wc -l)" 2001
 
@@ -32,3 +35,4 @@ awk 'BEGIN {
 "$PROGRAM" usage tangled > lines
 expect_count "usage lines" "$(wc -l < lines)" 4
 expect_count "shown options" "$(grep -o -e '--o[0-9]*' lines | sort -u | wc -l)" 1100
+expect_count suggestions "$("$PROGRAM" suggest tangled -- --o1050 - | wc -l)" 1097
