@@ -5,6 +5,8 @@
   now it isn't, since no further word can finish `--level`. Its choices are offered after `--level=`.
 - May the bash script hold a hidden option's choices, as well as its names? For now it does, since
   it has to offer nothing after a wrong one, as `suggest` does. It never offers them.
+- Is it enough that Tab works before a `2>&1` or `&>`, but not after one? Bash 5.2 takes the `&` for
+  the end of the command and doesn't call the script, so only rebinding the Tab key could do more.
 
 ## Rules that must always hold
 1. If I type what a usage line shows, the description allows it.
@@ -69,4 +71,4 @@
 - A line is only finished by adding words at its end. So after `--`, nothing is suggested if a
   required option is still missing.
 - Tab offers files whose names begin with a dot, as bash does. It writes a file such as `-x` as
-  `./-x` wherever the tool wouldn't take `-x` for a value.
+  `./-x` wherever the tool wouldn't take `-x` for a value. A folder gets a `/`, and no space after it.

@@ -1,6 +1,6 @@
 # helpgen
 Describe a tool's commands and options once. helpgen writes its usage lines, help screens, linked
-reference pages and completion table, so they can't drift apart.
+reference pages, completion table and Tab completion for bash, so they can't drift apart.
 
 Build it with `stet release -o out/helpgen`, and put `out` on your PATH. Then:
 
@@ -9,6 +9,8 @@ Build it with `stet release -o out/helpgen`, and put `out` on your PATH. Then:
     helpgen screen examples/parcel.txt send --width 60   # the help screen of `parcel send`
     helpgen pages examples/parcel.txt --out tmp/site     # an HTML page for each command
     helpgen completions examples/parcel.txt              # what may be typed next
+    helpgen suggest examples/parcel.txt -- send --s      # what fits the last of these words
+    helpgen bash examples/parcel.txt                     # a script that makes Tab work in bash
 
 It exits with 1 for a mistake in the description, and then writes nothing. It exits with 2 for a
 wrong command line, or a file that it can't read or write.
@@ -80,6 +82,52 @@ It's tab-separated, with a header, and has a row for each thing that may be type
 | `unless` | Don't offer this option once any of these has been typed. |
 | `summary` | Text to show beside it. |
 
+## Suggestions
+`helpgen suggest DESCRIPTION -- WORD...` takes the words typed after the tool's name. The last is
+unfinished and may be empty, and no words means one empty word. It prints the `kind`, `word` and
+`summary` of each row of the table that fits, and exits with 0 even if none does.
+
+The earlier words are read as an example's are. A hidden option among them counts, but neither it nor
+its values are offered. The first of these that applies decides what fits:
+
+1. After `--`: the next argument's values.
+2. After an option that awaits its value: its values, apart from a choice such as `-1`.
+3. In `--name=text`: that option's values, matched against `text`.
+4. In another word that begins with a dash: options.
+5. Otherwise: subcommands, right after a command's name, and the next argument's values. If the
+   table has neither for that place, options.
+
+A command, option or choice has to begin with what's typed, and the other kinds fit any text. A row
+only fits if more words could then make the line valid without adding a hidden option. So nothing
+fits after a mistake, and dead ends are left out however many options they take.
+
+## Tab in bash
+Write the script whenever the description changes, and ship it with your tool:
+
+    helpgen bash examples/parcel.txt > parcel.bash
+
+Your users load it by adding this line to their `~/.bashrc`:
+
+    source /path/to/parcel.bash
+
+It needs bash 5 and nothing else, and scripts for different tools work side by side. Tab offers what
+`suggest` would for the line up to the cursor: files and folders for a `file`, folders for a `folder`,
+and nothing for a `placeholder`. What it inserts is quoted so that the tool receives it exactly. A
+redirection isn't an argument, and its target completes as a file.
+
+Its limits:
+- Anyone can read the names and choices of hidden options in the script.
+- It expands nothing, so `$HOME`, `*.txt`, `{a,b}` and `$(...)` each count as one word of plain text.
+  The exception is a `~/` that begins the path being completed. So `~/do` completes, but `$HOME/do`,
+  `~ann/do` and `--out=~/do` don't, and nor does a word inside an open `$'`.
+- Bash decides which command a Tab belongs to, and 5.2 doesn't ask the script in a few places. Those
+  are after a redirection that has an `&`, such as `2>&1`, or that comes before the tool's name, after
+  a second `>|`, right after an escaped `;`, `&`, `|`, `(`, `{` or backtick, and on a continued line.
+- Summaries aren't shown, and bash sorts the words that it lists.
+- With 300 commands of 50 options each, Tab takes 0.01 to 0.08 seconds. Finding dead ends is a
+  search, so a large web of overlapping `one-of` rules can take longer. So can a huge folder: 20,000
+  matching files take most of a second.
+
 ## What's proved, and what isn't
 Apart from the rule on comments, reading the description is only tested: cutting it into entries,
 and turning those into a command's options, arguments and examples. The other proofs take these as
@@ -108,6 +156,13 @@ they were read, and stop before the printed text.
   options, that the usage lines name just those, and that "not with" names no other. The help
   screen, the page and the table are all written from the list and the lines. That they print all of
   both is tested, and so is which options "not with" and "required" are said of.
+- **Suggestions:** it's proved that the search for dead ends is exact. It accepts some options just
+  when adding visible ones could meet all of the command's rules, given that the command can be run
+  at all. It's also proved that nothing is suggested after options that are a dead end, and that a
+  suggested option is one of the visible ones, isn't a repeat unless it's repeatable, and leads to no
+  dead end. Reading the typed words and finding their command are only tested. So is which commands
+  and values are offered, and that no row that fits is left out.
+- **The bash script** is only tested. It has its own copy of those rules, written in bash.
 - **Links:** it's proved that every command that a page links to has a page. Naming the files,
   saving them, that a link goes to the command that it shows, and the links to options within a
   page are only tested.
@@ -115,11 +170,13 @@ they were read, and stop before the printed text.
   pieces into rows keeps them all, in order. That a word is only cut beside a wide character is
   tested, as are widths and the rest of the layout.
 
-Two Python scripts judge the built program from outside, so `stet test --scripts` needs python3. They
-draw random tools up to six levels deep from test/model.py, which uses every kind of entry.
+Python scripts judge the built program from outside, so `stet test --scripts` needs python3 and bash 5.
+Most draw random tools up to six levels deep from test/model.py, which uses every kind of entry.
 test/outputs_agree.py expands each usage line into command lines, works out every word of each
 screen, page and table, and follows each link. test/examples_hold.py compares the examples that are
-accepted with what sh, bash and getopt make of them.
+accepted with what sh, bash and getopt make of them. test/suggestions_hold.py finishes each suggested
+line and reads it with getopt. The three test/tab_*.py press Tab in a real bash: they compare it with
+`suggest`, time it, and check that odd names reach the tool exactly and that nothing in them is run.
 
 Ten thousand commands of 50 options each take about two seconds. Long webs of rules cost more,
 because exact usage lines can grow exponentially. Among one command's 80 options, 160 random
