@@ -1,18 +1,14 @@
 # Notes
 
 ## Open questions
-- Should an option be suggested if all of its choices begin with a dash, as in `--level N=-1|-2`? For
-  now it isn't, since no further word can finish `--level`. Its choices are offered after `--level=`.
-- May the bash script hold a hidden option's choices, as well as its names? For now it does, since
-  it has to offer nothing after a wrong one, as `suggest` does. It never offers them.
-- Is it enough that Tab works before a `2>&1` or `&>`, but not after one? Bash 5.2 takes the `&` for
-  the end of the command and doesn't call the script, so only rebinding the Tab key could do more.
+None.
 
 ## Rules that must always hold
 1. If I type what a usage line shows, the description allows it.
 2. Every way to use a command's visible options is on one of its usage lines.
 3. If I copy a printed example, it's valid for the command whose page it's on.
-4. If I type a listed abbreviation, it matches exactly one option, even counting hidden ones.
+4. If I type a listed abbreviation, it matches exactly one option, even counting hidden options and
+   old names.
 5. A command's usage lines, help screen, reference page and completion rows show the same options,
    and none of them shows a hidden one.
 6. Wrapping never loses a word, and every link on a reference page leads somewhere.
@@ -23,6 +19,11 @@
 10. Neither a hidden option nor its values are ever suggested.
 11. The bash script offers what `suggest` does, and my tool receives exactly what Tab inserted.
 12. The bash script never runs text from the description or from the typed line.
+13. A command line is just as valid with an old name in full as with the main name.
+14. Apart from my own text and examples, an old name is only shown in its visible option's note. It's
+    never offered.
+15. A description with no old names gives the same help, pages, usage lines, table and suggestions as
+    it did before options could have them.
 
 ## Other rules
 - The described tool reads its command line as GNU's `getopt_long` does, with command names before
@@ -34,7 +35,8 @@
 - A description is refused if a command can't be run, if an option can never be given, or if a
   command or a visible option can only be used along with a hidden option.
 - A command has subcommands or arguments, and not both. A required argument can't follow an optional
-  one. An option can't reuse an inherited name, and two subcommands can't differ only in case.
+  one. An option can't repeat one of its own names or reuse an inherited one, main or old. Two
+  subcommands can't differ only in case.
 - Names are ASCII letters, digits, `-` and `_`, and the tool's own may have dots. Other text is any
   UTF-8 without tabs, control characters or marks that set its direction. Those marks are refused
   even in Hebrew or Arabic help, since they can make a line look unlike what it says.
@@ -56,8 +58,10 @@
 - An example is continued with `|` alone. It's refused if the line before ends in a shell's `\`.
 - A word in which a shell would replace `~` with the reader's home folder can be any free value. It's
   refused where one of a list of choices is needed, even if that list has `~`, until it's quoted.
-- An abbreviation never ends in `-` or `_`. A name that begins another, as `--color` begins
-  `--color-mode`, has none.
+- An abbreviation never ends in `-` or `_`. A name that begins another option's main or old name, as
+  `--color` begins `--color-mode`, has none. The option's own old names make no difference.
+- A whole name, main or old, wins over the longer names that it begins.
+- A message about an example calls an option by its main name, whichever name was typed.
 - "Not with" in the help, and `unless` in the table, include the conflicts that several rules imply
   together. They're about pairs, so a dead end that takes three options isn't shown there.
 - Help is 80 columns wide unless `--width` says otherwise. A word, a quoted word in an example, or an
@@ -70,5 +74,7 @@
   choices, and along with the other mark.
 - A line is only finished by adding words at its end. So after `--`, nothing is suggested if a
   required option is still missing.
+- An option whose choices all begin with a dash, as in `--level N=-1|-2`, isn't suggested by name.
+  Its choices are offered after `--level=`.
 - Tab offers files whose names begin with a dot, as bash does. It writes a file such as `-x` as
   `./-x` wherever the tool wouldn't take `-x` for a value. A folder gets a `/`, and no space after it.
