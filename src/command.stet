@@ -17,9 +17,10 @@ pub data Command {
 
 pub data Option {
   line: Int,
-  owner: Text,   // The title of the command that declares it.
-  short: Text?,  // Both names include their dashes.
-  long: Text?,
+  owner: Text,            // The title of the command that declares it.
+  short: Text?,           // All names include their dashes.
+  long: Text?,            // Its main name.
+  old_names: List<Text>,  // Its other long names, which are read but never offered.
   value: Value?,
   summary: Text,
   is_required: Bool,
@@ -64,6 +65,7 @@ pub spec fn is_nested(parent: Command) -> Bool {
 pub spec fn is_named(option: Option, name: [u8]) -> Bool {
   (option.short is some(short) and short.bytes == name)
     or (option.long is some(long) and long.bytes == name)
+    or any old_name in option.old_names { old_name.bytes == name }
 }
 
 pub spec fn has_unique_names(options: [Option]) -> Bool {
@@ -71,6 +73,7 @@ pub spec fn has_unique_names(options: [Option]) -> Bool {
     every other in 0..at {
       (option.short is not some(short) or not is_named(options[other], short.bytes))
         and (option.long is not some(long) or not is_named(options[other], long.bytes))
+        and every old_name in option.old_names { not is_named(options[other], old_name.bytes) }
     }
   }
 }
@@ -81,7 +84,7 @@ pub fn Command.name(self) -> Str { @path[@path.size - 1] }
 
 pub fn Option.name(self) -> Text { @long else @short else panic("an option has a name") }
 
-// Returns the short name and then the long one, leaving out the one that it may lack.
+// Returns the short name and then the main one, leaving out the one that it may lack.
 pub fn Option.names(self) -> List<Text> {
   var names = List<Text>()
   if @short is some(short) { names.push(short) }

@@ -12,6 +12,7 @@ pub fn parse_option(entry: Entry, owner: Str) -> Option {
     owner,
     short: none,
     long: none,
+    old_names: [],
     value: none,
     summary: entry.body,
     is_required: false,
@@ -29,12 +30,13 @@ pub fn parse_option(entry: Entry, owner: Str) -> Option {
       _ if is_mark(word) => {}  // A mark may come before its value, so it's read afterward.
       _ if is_short_name(word) and option.short is none => option.short = word
       _ if is_long_name(word) and option.long is none => option.long = word
+      _ if is_long_name(word) => option.old_names.push(word)
       _ if word[0] is 'A'..='Z' and option.value is none =>
         option.value = parse_value(entry.line, word)
       else => fail problem_at(
         entry.line,
-        "didn't expect '{word}': an option has one -x, one --name and one VALUE at most, and may "
-          + "be required, repeatable, inherited or hidden, and its VALUE a file or a folder",
+        "didn't expect '{word}': an option has its --names, at most one -x and at most one VALUE, "
+          + "and may be required, repeatable, inherited or hidden, and its VALUE a file or a folder",
       )
     }
   }

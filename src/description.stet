@@ -210,10 +210,11 @@ spec fn has_names_of(positions: Map<Text, Size>, options: [Option]) -> Bool {
   every option in options {
     (option.short is not some(short) or positions.has(short))
       and (option.long is not some(long) or positions.has(long))
+      and every old_name in option.old_names { positions.has(old_name) }
   }
 }
 
-// Fails if two options share a name.
+// Fails if a name is declared twice, even on one option.
 fn positions_by_name(options: [Option]) -> Map<Text, Size> {
   claim if succeeds { are_positions(result, options) and has_unique_names(options) }
 
@@ -221,7 +222,7 @@ fn positions_by_name(options: [Option]) -> Map<Text, Size> {
   for at, option in options {
     invariant has_unique_names(options[..at]) and has_names_of(positions, options[..at])
 
-    names = option.names()
+    names = option.names() + option.old_names
     for index, name in names {
       invariant has_names_of(positions, options[..at])
       invariant every done in names[..index] {

@@ -98,6 +98,24 @@ test "a name means one thing" {
   expect refusal(["command add", "command Add"]) == "3: Add is already declared on line 2"
 }
 
+test "an option's first long name is its main one, and the others are its old names" {
+  names = each("-q --quiet --silent --hush", "--quiet hidden --silent V -q --hush")
+  option = parse("command t\n option {names}").options[0]
+  expect option.names() == ["-q", "--quiet"] and option.old_names == ["--silent", "--hush"]
+}
+
+test "an old name is declared once, like any other" {
+  expect refusal([each("option --a --a", "option --b --a --a", "option --a --b --a")])
+    == "2: --a is already declared on line 2"
+
+  first = each("--a", "--b --a")
+  second = each("--a", "--c --a")
+  expect refusal(["option {first}", "option {second}"]) == "3: --a is already declared on line 2"
+  expect refusal(["option {first} inherited", "command sub", "  option {second}"])
+    == "4: --a is already declared on line 2"
+  expect refusal(["option {first}", "command sub", "  option {second}"]) == "accepted"
+}
+
 test "each word on a command line has one place" {
   expect refusal(["argument A", "argument B optional", "argument C optional repeatable"])
     == "accepted"
@@ -113,7 +131,11 @@ test "a malformed entry is refused at its line" {
     "option -é",
     "option --",
     "option -a -b",
-    "option --a --b",
+    "option --a --b -a -b",
+    "option --a --",
+    "option --a ---b",
+    "option --a --b.c",
+    "option --a --é",
     "option -a file",
     "option -a A B",
     "option -a [A]",
@@ -198,6 +220,22 @@ test "an exclusion of three inherited options stays whole at every level" {
 test "a rule names two or more different options" {
   rule = each("exclusive -a", "one-of -a --all", "one-of -a -z", "exclusive -a -b: Why.")
   expect refusal(["option -a --all", "option -b", rule]).starts_with("4: ")
+}
+
+test "an old name means its option in a rule, wherever that's inherited" {
+  tool = parse("""
+    command tool
+      option --quiet --silent --hush inherited
+      option -v
+      exclusive --silent -v
+      command sub
+        option -x
+        one-of -x --hush
+    """)
+  expect tool.rule_texts() == ["--quiet -v"]
+  expect tool.subcommands[0].rule_texts() == ["-x --quiet!"]
+  expect refusal(["option --quiet --silent", "exclusive --quiet --silent"])
+    == "3: --silent is in this rule twice"
 }
 
 test "an example has a caption and words" {
