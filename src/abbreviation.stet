@@ -1,7 +1,12 @@
-// A long option can be typed as any beginning of its name that no other option shares.
+// A long option can be typed as any beginning of its main or old names that no other option shares.
 import ./command { Option }
 
 pub spec fn matches(option: Option, typed: Str) -> Bool {
+  begins_main_name(option, typed)
+    or any old_name in option.old_names { old_name.starts_with(typed) }
+}
+
+spec fn begins_main_name(option: Option, typed: Str) -> Bool {
   option.long is some(long) and long.starts_with(typed)
 }
 
@@ -11,11 +16,13 @@ pub spec fn matches_only(options: [Option], at: Int, typed: Str) -> Bool {
 
 // Dashes alone may begin just one name, but a tool never takes them for it.
 pub spec fn abbreviates(options: [Option], at: Int, typed: Str) -> Bool {
-  typed.size > "--".size and matches_only(options, at, typed)
+  typed.size > "--".size
+    and (options.get(at) is some(option) and begins_main_name(option, typed))
+    and matches_only(options, at, typed)
 }
 
 // Returns the shortest abbreviation that ends in a letter or a digit, or none if it would be the
-// whole name. `options` has to include the hidden ones, since the tool matches those too.
+// whole main name. `options` has to include the hidden ones, since the tool matches those too.
 pub fn shortest(options: [Option], at: Size) -> Text? {
   require at < options.size
   claim if result is some(typed) { abbreviates(options, at, typed) }
@@ -23,24 +30,20 @@ pub fn shortest(options: [Option], at: Size) -> Text? {
   long = try options[at].long
   var size = "--x".size
   for next, option in options {
-    invariant every other in 0..next { other == at or shared_size(long, options[other]) < size }
-
-    if next != at { size = max(size, shared_size(long, option) + 1) }
+    if next == at { continue }
+    if option.long is some(rival) { size = max(size, shared_size(long, rival) + 1) }
+    for rival in option.old_names { size = max(size, shared_size(long, rival) + 1) }
   }
 
   while size < long.size and long[size - 1] is '-' | '_' { size += 1 }
   if size < long.size { long[..size] } else { none }
 }
 
-// Returns how much of the name the other option's long name also begins with.
-fn shared_size(name: Str, other: Option) -> Int {
+// Returns how much of the name its rival also begins with.
+fn shared_size(name: Str, rival: Str) -> Int {
   claim result >= 0
-  claim other.long is not some(rival)
-    or result >= name.size
-    or result >= rival.size
-    or name[result] != rival[result]
+  claim result >= name.size or result >= rival.size or name[result] != rival[result]
 
-  rival = other.long else return 0
   var size = 0
   while size < name.size and size < rival.size and name[size] == rival[size] { size += 1 }
   size

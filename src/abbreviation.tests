@@ -22,6 +22,18 @@ test "a hidden option lengthens an abbreviation" {
   expect abbreviations(["--delete", "--debug hidden"])[0] == "--del"
 }
 
+test "another option's old name lengthens an abbreviation, and its own never do" {
+  expect abbreviations(["--color --colour --col", "--verbose --all"]) == ["--c", "--v"]
+  expect abbreviations(["--size", "--quiet --hush --silent {each("", "hidden")}"])
+    == ["--siz", "--q"]
+  expect abbreviations(["--color", "--paint --color-mode"]) == ["none", "--p"]
+  expect abbreviations(["--color", "--width --col"]) == ["--colo", "--w"]
+}
+
+test "an abbreviation is never of an old name" {
+  expect abbreviations(["--all --every", "--allow"]) == ["none", "--allo"]
+}
+
 test "the abbreviation is the first beginning that works" (spellings: List<List<Bool>>) {
   names = Set.of(
     spellings.map(bits => "--a{bits.map(bit => if bit { "a" } else { "b" }).join("")}")

@@ -92,6 +92,11 @@ pub fn Option.names(self) -> List<Text> {
   names
 }
 
+// Whether its main name or any old one passes the test.
+pub fn Option.any_long_name(self, passes: fn(Str) -> Bool) -> Bool {
+  (@long is some(long) and passes(long)) or @old_names.any(name => passes(name))
+}
+
 pub fn Argument.label(self) -> Text {
   if @is_repeatable { "{@value.name}..." } else { @value.name }
 }

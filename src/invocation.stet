@@ -229,11 +229,15 @@ fn read_letters(options: [Option], letters: Str) -> List<Given> {
   uses
 }
 
-// A whole name wins over the longer names that it begins.
+spec fn is_whole_name(option: Option, typed: Str) -> Bool {
+  option.long == typed or any old_name in option.old_names { old_name == typed }
+}
+
+// A whole name, main or old, wins over the longer names that it begins.
 pub fn find_long(options: [Option], typed: Str) -> Size {
   claim if succeeds {
     result < options.size
-      and (options[result].long == typed or matches_only(options, result, typed))
+      and (is_whole_name(options[result], typed) or matches_only(options, result, typed))
   }
 
   // So an abbreviation that's listed in the help is read as its own option.
@@ -241,7 +245,9 @@ pub fn find_long(options: [Option], typed: Str) -> Size {
     if typed != "--" and matches_only(options, at, typed) { succeeds and result == at }
   }
 
-  if options.find_where(option => option.long == typed) is some(at) { return at }
+  if options.find_where(option => option.any_long_name(name => name == typed)) is some(at) {
+    return at
+  }
 
   var found = List<Size>()
   for at, option in options {
@@ -249,7 +255,7 @@ pub fn find_long(options: [Option], typed: Str) -> Size {
       found.has(other) == (other < at and typed != "--" and matches(options[other], typed))
     }
 
-    if typed != "--" and option.long is some(long) and long.starts_with(typed) { found.push(at) }
+    if typed != "--" and option.any_long_name(name => name.starts_with(typed)) { found.push(at) }
   }
 
   match found {

@@ -61,6 +61,37 @@ test "an example's values and arguments have to fit" {
     == "3: this example has the extra argument 'b'"
 }
 
+// Returns what's wrong with these words, for a command that inherits options with old names.
+fn renamed_verdict(words: Str) -> Text {
+  refusal([
+    "option -q --quiet --silent --hush inherited",
+    "option --color --colour WHEN=always|never inherited",
+    "command send",
+    "  option --silent-run",
+    "  option --verbose --hush-not",
+    "  option --debug --log hidden",
+    "  exclusive --quiet --verbose",
+    "  example: tool send {words}",
+  ]).trim_prefix("9: this example ")
+}
+
+test "an old name is read as the main one is, whole or cut short" {
+  words = each("--silent", "--hush", "--hush-", "--colour never", "--colour=never", "--colou=never")
+  expect renamed_verdict(words) == "accepted"
+  expect renamed_verdict(each("--quiet --silent", "--hush --silent", "--hush -q"))
+    == "repeats --quiet"
+  expect renamed_verdict("--silent --hush-n") == "has both --quiet and --verbose"
+  expect renamed_verdict("--silent=yes") == "gives a value to --quiet, which takes none"
+  expect renamed_verdict("--colour") == "needs a value for --color"
+  expect renamed_verdict(each("--log", "--l")) == "would reveal the hidden option --debug"
+}
+
+test "a word is only ambiguous if it begins the names of two options" {
+  expect renamed_verdict("--col never") == "accepted"
+  expect renamed_verdict("--sil") == "has --sil, which could be --silent-run or --quiet"
+  expect renamed_verdict("--hus") == "has --hus, which could be --verbose or --quiet"
+}
+
 test "a ~ that a shell would replace is any value, but never one of the choices" {
   argument = "argument DIR=~|~/a|a=~|a=b:~|A_1=~|a~"
   expect refusal([argument, "example: tool ~/a"])

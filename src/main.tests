@@ -255,6 +255,19 @@ test "every word after the first -- is the described tool's" with scenarios {
   })
 }
 
+test "an old name can't be given along with its main one, or declared again" with scenarios {
+  with_description("command t\n  option --quiet --silent\n  example: t --quiet --silent\n", () => {
+    expect run_command("validate tool")
+      == CommandResult { exit_code: 1, stderr: "helpgen: line 3: this example repeats --quiet\n" }
+
+    write_file("tool", "group t\n  option --quiet --silent\n  command send\n    option --silent\n")
+    expect run_command("validate tool") == CommandResult {
+      exit_code: 1,
+      stderr: "helpgen: line 4: --silent is already declared on line 2\n",
+    }
+  })
+}
+
 // Each edit replaces one word of the sample with another of its words, or with any text.
 test "a damaged description is refused at one of its lines, or gives every output" (
   edits: List<(u16, u16, Text?)>,

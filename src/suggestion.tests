@@ -109,3 +109,19 @@ test "a choice that looks like an option is offered only after =" {
   expect offered(text, "--") == "--level"
   expect offered(text, "--down=") == "-1 -2"
 }
+
+test "an old name is read, but never offered" {
+  text = """
+    group t
+      option --quiet --silent: Say less.
+      command send
+        option --to --recipient NAME=ann|bob required: Who gets it.
+        option -v --verbose: Say more.
+        option --debug --log hidden
+        exclusive --silent --verbose
+    """
+  expect printed(text, "send --log --silent -") == "option\t--to\tWho gets it.\n"
+  expect printed(text, each("send --rec=b", "send --recipient b")) == "choice\tbob\tWho gets it.\n"
+  expect printed(text, each("send --sil", "send --silent", "send --quiet --silent -")) == ""
+  expect offered(text, "send -") == "--to --verbose --quiet"
+}
