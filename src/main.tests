@@ -255,6 +255,54 @@ test "every word after the first -- is the described tool's" with scenarios {
   })
 }
 
+test "old names are shown in a note, and nowhere else but an example" with scenarios {
+  text = """
+    command t: Copy a file.
+      argument FILE: What to copy.
+      option -q --quiet --silent --hush: Say less.
+      option -v --verbose: Say more.
+      option --color --colour WHEN=always|never: When to use color.
+      exclusive --silent --verbose
+      example: t --sil --col=never a.txt
+    """
+  screen = """
+    t - Copy a file.
+
+    Usage:
+      t [-q | -v] [--color WHEN] FILE
+
+    Arguments:
+      FILE              What to copy.
+
+    Options:
+      -q, --quiet       Say less. (also --silent, --hush; abbreviation --q; not with --verbose)
+      -v, --verbose     Say more. (abbreviation --v; not with --quiet)
+          --color WHEN  When to use color. (also --colour; one of always, never; abbreviation --c)
+
+    Examples:
+      t --sil --col=never a.txt
+
+    """
+  rows = """
+    command|when|kind|word|letter|abbreviation|unless|summary
+    t|any|option|--quiet|-q|--q|--quiet --verbose|Say less.
+    t|any|option|--verbose|-v|--v|--verbose --quiet|Say more.
+    t|any|option|--color||--c|--color|When to use color.
+    t|--color|choice|always||||When to use color.
+    t|--color|choice|never||||When to use color.
+    t|1|placeholder|FILE||||What to copy.
+
+    """
+  with_description(text, () => {
+    expect run_command("screen tool --width 120") == CommandResult { stdout: screen }
+    expect run_command("completions tool") == CommandResult { stdout: rows.replace("|", "\t") }
+    expect run_command("pages tool -o out") == CommandResult {}
+    expect read_file("out/t.html") is some(page)
+      and page.contains(">also --silent, --hush; abbreviation --q<")
+      and page.count("--silent") == 1
+  })
+}
+
 test "an old name can't be given along with its main one, or declared again" with scenarios {
   with_description("command t\n  option --quiet --silent\n  example: t --quiet --silent\n", () => {
     expect run_command("validate tool")

@@ -41,6 +41,7 @@ pub fn Page.options_by_owner(self) -> List<List<Listing>> {
 // What's said after the option's summary, apart from the options that it excludes.
 pub fn Listing.notes(self) -> List<Text> {
   var notes = List<Text>()
+  if not @option.old_names.is_empty() { notes.push("also {@option.old_names.join(", ")}") }
   if @is_always_needed { notes.push("required") }
   if @option.is_repeatable { notes.push("repeatable") }
   if @option.value is some(value) { notes.append(value.notes()) }

@@ -33,6 +33,11 @@ test "an abbreviation is worked out again for each command" {
   expect pages[0].options[0].abbreviation == "--v" and pages[1].options[1].abbreviation == "--verb"
 }
 
+test "old names are the first note, in the order written" {
+  listing = pages_from(["option --to required repeatable --whom --for"])[0].options[0]
+  expect listing.notes() == ["also --whom, --for", "required", "repeatable", "abbreviation --t"]
+}
+
 test "a listing says what the rules imply" {
   options = pages_from([
     "option -a", "option -b", "option -x", "option -y", "option -n", "option -o hidden",
