@@ -119,7 +119,7 @@ _helpgen_suggest_TOOL() {
 
   # The facts about a command. An option is a position in the arrays from `letters` to `rivals`. A
   # value or an argument is its kind, and then any choices.
-  local depth subcommands letters longs values traits rivals demands arguments last_repeats
+  local depth subcommands letters longs old_names values traits rivals demands arguments last_repeats
   _helpgen_load_TOOL "${*// /?} "
   shift "$depth"
 
@@ -226,12 +226,15 @@ _helpgen_allows_TOOL() {
 
 # Sets `at` to the option that $1 names or abbreviates, or fails.
 _helpgen_find_TOOL() {
-  local found=()
+  local name found=()
   for at in "${!longs[@]}"; do
-    [[ $1 == "${letters[at]}" || $1 == "${longs[at]}" ]] && return
-    [[ $1 == --?* && ${longs[at]} == "$1"* ]] && found+=("$at")
+    for name in ${letters[at]} ${longs[at]} ${old_names[at]}; do
+      [[ $name == "$1"* ]] || continue
+      [[ $name == "$1" ]] && return
+      [[ $1 == --?* ]] && found[at]=yes
+    done
   done
-  ((${#found[@]} == 1)) && at=${found[0]}
+  ((${#found[@]} == 1)) && at=${!found[*]}
 }
 
 # Sets `value` to the next argument's, or fails if there's none.

@@ -156,6 +156,21 @@ def check_hidden_choice(bash):
     expect(bash, "h -b \t", "-b", "-c")
 
 
+def check_old_names(bash):
+    options = ["--quiet --silent --hush", "--color --colour W=always|never", "--hush-not --loud"]
+    load(bash, "\n  option ".join(["command r"] + options) + "\n  exclusive --silent --loud")
+    assert bash.listed("r --") == ["--color", "--hush-not", "--quiet"]
+    expect(bash, "r --sil\t", "--sil")
+    expect(bash, "r --col\t", "--color")
+    for typed in ["--col", "--colou", "--colour"]:
+        expect(bash, f"r {typed}=a\t", f"{typed}=always")
+        expect(bash, f"r {typed} n\t", typed, "never")
+    for typed in ["--sil", "--silent", "--hush", "--lo"]:
+        expect(bash, f"r {typed} \t", typed, "--color")
+    for mistake in ["--hus", "--quiet --silent", "'--silent --hush'", "--silent=x", "'--s*'"]:
+        assert bash.listed(f"r {mistake} --") == [], mistake
+
+
 def check_command_names(bash):
     load(bash, "command n\n  command a\n    command b\n      option -x\n  command ab\n    option -y")
     expect(bash, "n a \t\t", "a", "b", "-x")
@@ -181,6 +196,7 @@ for settings in ["", ODD_SETTINGS]:
         check_side_by_side(bash)
         check_command_names(bash)
         check_hidden_choice(bash)
+        check_old_names(bash)
         before = bash.enter("shopt -p; set +o; echo ${!w@} ${!a@} ${!o@} $LC_ALL")
         check_words(bash)
         check_odd_choices(bash)
