@@ -30,13 +30,27 @@ pub fn shortest(options: [Option], at: Size) -> Text? {
   long = try options[at].long
   var size = "--x".size
   for next, option in options {
-    if next == at { continue }
-    if option.long is some(rival) { size = max(size, shared_size(long, rival) + 1) }
-    for rival in option.old_names { size = max(size, shared_size(long, rival) + 1) }
+    invariant every other in 0..next { other == at or sets_apart(long, size, options[other]) }
+
+    if next != at { size = max(size, size_apart(long, option)) }
   }
 
   while size < long.size and long[size - 1] is '-' | '_' { size += 1 }
   if size < long.size { long[..size] } else { none }
+}
+
+// Whether this much of the name is more than it shares with any of the other option's long names.
+spec fn sets_apart(name: Str, size: Int, other: Option) -> Bool {
+  (other.long is not some(rival) or shared_size(name, rival) < size)
+    and every old_name in other.old_names { shared_size(name, old_name) < size }
+}
+
+fn size_apart(name: Str, other: Option) -> Int {
+  claim sets_apart(name, result, other)
+
+  var shared = if other.long is some(rival) { shared_size(name, rival) } else { 0 }
+  for old_name in other.old_names { shared = max(shared, shared_size(name, old_name)) }
+  shared + 1
 }
 
 // Returns how much of the name its rival also begins with.

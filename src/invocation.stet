@@ -1,7 +1,7 @@
 // Reads a command line as the described tool would, and decides whether it's valid.
 import unicode
 import ./abbreviation { matches, matches_only }
-import ./command { Argument, Command, Example, Option, Value }
+import ./command { Argument, Command, Example, Option, Value, has_unique_names }
 import ./problem { problem_at }
 import ./rules { allows, find_breach }
 
@@ -238,6 +238,11 @@ pub fn find_long(options: [Option], typed: Str) -> Size {
   claim if succeeds {
     result < options.size
       and (is_whole_name(options[result], typed) or matches_only(options, result, typed))
+  }
+
+  // So an old name in full is read just as the main name is, whatever other names it begins.
+  claim every at, option in options {
+    if has_unique_names(options) and is_whole_name(option, typed) { succeeds and result == at }
   }
 
   // So an abbreviation that's listed in the help is read as its own option.

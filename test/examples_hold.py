@@ -29,7 +29,7 @@ def passed_by(shell, text):
 def damaged(words, command, rng):
     """Drops, repeats or replaces one word, or adds an option of this command or one above it."""
     at = rng.randrange(len(words))
-    names = [name for above in command.lineage for option in above.own for name in option.names]
+    names = [name for above in command.lineage for o in above.own for name in o.all_names]
     other, option = rng.choice(VALUES + CHOICES), rng.choice(names or ["-q"])
     replacement = rng.choice([[], [words[at]] * 2, [other], [words[at], option]])
     return words[:at] + replacement + words[at + 1 :]
@@ -49,6 +49,18 @@ def check_quoted(tool, command, words, rng):
     is_valid = command.accepts(words)
     assert is_accepted(tool, command, text, rng) == is_valid
     tried["valid examples" if is_valid else "invalid examples"] += 1
+    check_renamed(tool, command, words, rng)
+
+
+def check_renamed(tool, command, words, rng):
+    """An example is just as valid with its old names, where they're whole, made main ones."""
+    main = {old: option.long for option in command.options for old in option.old_names}
+    parts = [word.partition("=") for word in words]
+    renamed = [main.get(name, name) + equals + value for name, equals, value in parts]
+    if renamed != words:
+        is_valid = is_accepted(tool, command, shlex.join(renamed), rng)
+        assert is_accepted(tool, command, shlex.join(words), rng) == is_valid
+        tried[f"{'valid' if is_valid else 'invalid'} examples with an old name"] += 1
 
 
 def check_unquoted(tool, command, words, rng):

@@ -36,3 +36,14 @@ awk 'BEGIN {
 expect_count "usage lines" "$(wc -l < lines)" 4
 expect_count "shown options" "$(grep -o -e '--o[0-9]*' lines | sort -u | wc -l)" 1100
 expect_count suggestions "$("$PROGRAM" suggest tangled -- --o1050 - | wc -l)" 1097
+
+# An option with 50,000 old names, beside 50 others.
+awk 'BEGIN {
+  printf "command renamed\n option --main"
+  for (i = 0; i < 50000; i++) printf " --old%d", i
+  print " V=a|b"
+  for (i = 0; i < 50; i++) print " option --o" i
+  print " exclusive --old49999 --o0\n example: renamed --ol a"
+}' > renamed
+expect_count "old names" "$("$PROGRAM" screen renamed | grep -o -e '--old[0-9]*' | wc -l)" 50000
+expect_count suggestions "$("$PROGRAM" suggest renamed -- --old49999=a - | wc -l)" 49

@@ -3,11 +3,13 @@
 This shares nothing with the program, and works another way. A rule stays where it was written and
 is never handed down, and what's allowed is found by trying every combination.
 """
+import functools
 import getopt
 import itertools
 import re
 
 LONG_NAMES = "all allow all-in color colour dry-run dry_all dry debug depth format v".split()
+OLD_NAMES = "al allowed all-out col colors dry-runs deb form verbose x hush hushed".split()
 LETTERS = "aAbcdv1xyz"
 COMMAND_NAMES = ["a", "b", "a-b", "html", "tool"]
 CHOICES = ["air", "airmail", "sea", "a=b", "<b>", "é", "~", "a=~", "?", "[x]", "a\\b"]
@@ -51,21 +53,27 @@ class Value:
 
 
 class Option:
-    def __init__(self, rng, owner, letter, long):
+    def __init__(self, rng, owner, letter, long, spare_names):
         self.owner, self.summary = owner, draw_text(rng)
         self.names = rng.choice([[letter], [long], [long], [letter, long], [letter, long]])
         self.name = self.names[-1]
         self.letter = letter if letter in self.names else ""
         self.long = long if long in self.names else ""
+        count = min(rng.choice([0, 0, 1, 1, 3]), len(spare_names)) if self.long else 0
+        self.old_names = [spare_names.pop() for _ in range(count)]
+        self.longs = [long] * bool(self.long) + self.old_names
+        self.all_names = self.names + self.old_names
         has_value = rng.random() < 0.3
         self.value = Value(rng, rng.choice(["V", "H:P"]), CHOICES + DASHED) if has_value else None
         odds = {"inherited": 0.6, "hidden": 0.1, "required": 0.05, "repeatable": 0.2}
         self.traits = [trait for trait in odds if rng.random() < odds[trait]]
 
     def declaration(self, rng):
-        words = self.names + self.traits
+        words = self.all_names + self.traits
         words += [self.value.declaration] + self.value.marks if self.value else []
-        return entry(" ".join(["option"] + rng.sample(words, len(words))), self.summary)
+        longs = iter(self.longs)  # Only these have to stay in order.
+        words = [next(longs) if w in self.longs else w for w in rng.sample(words, len(words))]
+        return entry(" ".join(["option"] + words), self.summary)
 
 
 class Argument:
@@ -98,11 +106,13 @@ class Command:
             for option in above.own
             if above.is_group or "inherited" in option.traits
         ]
-        taken = {name for option in inherited for name in option.names}
+        taken = {name for option in inherited for name in option.all_names}
         count = rng.randint(0, 9 - len(inherited))
         letters = rng.sample(["-" + x for x in LETTERS if "-" + x not in taken], count)
         longs = rng.sample(["--" + x for x in LONG_NAMES if "--" + x not in taken], count)
-        self.own = [Option(rng, self, *names) for names in zip(letters, longs)]
+        spare_names = ["--" + x for x in OLD_NAMES if "--" + x not in taken]
+        rng.shuffle(spare_names)
+        self.own = [Option(rng, self, *names, spare_names) for names in zip(letters, longs)]
         self.options = self.own + inherited
 
         sizes = rng.choices([2, 2, 2, 2, 3, 3, 4], k=rng.randint(0, 3 if depth else 7))
@@ -164,7 +174,7 @@ class Command:
             [[option.declaration(rng)] for option in self.own],
             [[argument.declaration()] for argument in self.arguments],
             [
-                [" ".join([kind] + [rng.choice(option.names) for option in members])]
+                [" ".join([kind] + [rng.choice(option.all_names) for option in members])]
                 for kind, members in self.rules
             ],
             [["about: " + text.replace(" the ", "\n| the ")] for text in self.about],
@@ -186,11 +196,13 @@ class Command:
     def argument_at(self, at):
         return self.arguments[min(at, len(self.arguments) - 1)]
 
+    def begun_by(self, typed):
+        return [o for o in self.options if any(long.startswith(typed) for long in o.longs)]
+
     def abbreviation(self, option):
         for size in range(3, len(option.long)):
             typed = option.long[:size]
-            matched = [other for other in self.options if other.long.startswith(typed)]
-            if matched == [option] and typed[-1] not in "-_":
+            if self.begun_by(typed) == [option] and typed[-1] not in "-_":
                 return typed
         return ""
 
@@ -198,7 +210,7 @@ class Command:
         """Spells these options and some operands in any of getopt's ways, not all of them valid."""
         words = []
         for option in rng.sample(given, len(given)):
-            name = rng.choice(option.names)[: rng.randint(3, 9) if rng.random() < 0.3 else None]
+            name = rng.choice(option.all_names)[: rng.randint(3, 9) if rng.random() < 0.3 else None]
             value = [option.value.draw(rng)] if option.value else []
             if value and rng.random() < 0.5:
                 name += "=" * (len(name) > 2) + value.pop()
@@ -220,10 +232,21 @@ class Command:
             if self.accepts(words := self.draw_example(given, rng)):
                 return words
 
+    @functools.cached_property
+    def spellings(self):
+        """Maps each way to type a name to its option.
+
+        Python's getopt can't be told that two names are one option, so it's given these in full.
+        """
+        longs = [long for option in self.options for long in option.longs]
+        cuts = [long[:size] for long in longs for size in range(3, len(long))]
+        clear = {cut: found[0] for cut in cuts if len(found := self.begun_by(cut)) == 1}
+        return clear | {name: option for option in self.options for name in option.all_names}
+
     def read(self, words):
         """Returns the options with their values, and the operands, or None for a mistake."""
         letters = "".join(o.letter[1] + ":" * bool(o.value) for o in self.options if o.letter)
-        longs = [o.long[2:] + "=" * bool(o.value) for o in self.options if o.long]
+        longs = [n[2:] + "=" * bool(o.value) for n, o in self.spellings.items() if n[1] == "-"]
         if words[: len(self.path)] != self.path:
             return None
         rest = [WholeWord(word) for word in words[len(self.path) :]]
@@ -235,7 +258,7 @@ class Command:
         if any(isinstance(value, WholeWord) and re.match("-.", value) for _, value in pairs):
             return None
 
-        uses = [(o, value) for o in self.options for name, value in pairs if name in o.names]
+        uses = [(self.spellings[name], value) for name, value in pairs]
         return uses, operands
 
     def accepts(self, words, allowed=None):

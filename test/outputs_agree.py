@@ -91,7 +91,8 @@ def item_lists(command, allowed):
         lists["Arguments"].append((label, argument.summary, notes))
     for option in command.visible():
         short, excluded = command.abbreviation(option), excluded_by(option, command, allowed)
-        notes = ["required"] * all(option in given for given in allowed)
+        notes = ["also " + ", ".join(option.old_names)] * bool(option.old_names)
+        notes += ["required"] * all(option in given for given in allowed)
         notes += ["repeatable"] * ("repeatable" in option.traits) + value_notes(option.value)
         notes += ["abbreviation " + short] * bool(short)
         notes += ["not with " + ", ".join(excluded)] * bool(excluded)
@@ -199,6 +200,7 @@ def check(tool, rng):
         values = [item.value for item in command.visible() + command.arguments if item.value]
         tried["placeholders with a ="] += any("=" in value.name for value in values)
         tried["files and folders"] += any(value.marks for value in values)
+        tried["old names"] += any(option.old_names for option in command.visible())
         tried["groups"] += command.is_group
         tried["commands four deep"] += len(command.path) >= 4
         tried["rules from two levels up that still have three options"] += any(

@@ -1,5 +1,6 @@
 #!/usr/bin/env python3
 """Judges what the built program suggests, by finishing each line and reading it with getopt."""
+from model import OLD_NAMES
 from program import for_each_tool, output, tried, validate
 from suggestion_model import draw_words, rows_that_fit
 
@@ -12,6 +13,7 @@ def check(tool, rng):
         printed = output("suggest", "tool", "--", *words)
         assert printed == "".join("\t".join(row) + "\n" for row in rows), (words, printed, rows)
         tried[rows[0][0] if rows else "nothing"] += 1
+        tried["rows after an old name"] += bool(rows) and any("--" + x in words[:-1] for x in OLD_NAMES)
         tried["rows after --"] += bool(rows) and "--" in words[:-1]
         tried["rows after ="] += bool(rows) and words[-1].startswith("--") and "=" in words[-1]
 
