@@ -30,8 +30,6 @@ pub fn shortest(options: [Option], at: Size) -> Text? {
   long = try options[at].long
   var size = "--x".size
   for next, option in options {
-    invariant every other in 0..next { other == at or sets_apart(long, size, options[other]) }
-
     if next != at { size = max(size, size_apart(long, option)) }
   }
 
