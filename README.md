@@ -43,7 +43,7 @@ parcel track --watch [--last] [-v] [ID...]
 | `command NAME: summary` | The tool or a subcommand. Its entries are indented under it, with spaces. |
 | `group NAME: summary` | A command that can't be run by itself. All of its options are inherited. |
 | `about: text` | A paragraph. |
-| `option -x --name VALUE: summary` | It needs one name or both, and a VALUE if it takes one. Before the colon, add any of `required`, `repeatable`, `inherited` (every command below has it too) and `hidden`. |
+| `option -x --name VALUE: summary` | It needs one name or both, and a VALUE if it takes one. Any further long names are its [old names](#old-names). Before the colon, add any of `required`, `repeatable`, `inherited` (every command below has it too) and `hidden`. |
 | `argument NAME: summary` | It's required, unless you add `optional`. The last may be `repeatable`. |
 | `exclusive -a -b ...` | At most one of these options may be given. Rules may overlap. |
 | `one-of -a -b ...` | Exactly one has to be given. |
@@ -69,6 +69,31 @@ comment out an entry, comment out all of its lines. **To comment out a command, 
 entries too.** A comment has no effect on nesting, so any that are left can end up under the command
 before it, with no warning.
 
+## Old names
+An option has one letter at most, and any number of long names. The first is its main name, and the
+others are old names that your tool still accepts:
+```
+command t
+  option -q --quiet --silent --hush: Say less.
+  option -v --verbose: Say more.
+  exclusive --silent --verbose
+  example: t --sil
+```
+The help screen and the reference page list them as the option's first note:
+```
+  -q, --quiet    Say less. (also --silent, --hush; abbreviation --q; not with
+                 --verbose)
+```
+An old name means the same option in an `exclusive` or `one-of`, and wherever the option is
+inherited. In an example, and in the words that `suggest` and Tab read, it works as the main name
+does: whole or cut short, with or without `=value`. So `--quiet --silent` gives one option twice. Two
+names of one option never make a word ambiguous: with `--color --colour`, `--col` is fine.
+
+Examples are printed as written. Usage lines, "not with", the table, suggestions and Tab use only the
+letter and the main name, so `--sil` isn't completed. The listed abbreviation is of the main name, and
+another option's old name can make it longer. As with any name, declaring an old one twice in a
+command is a mistake, even on one option or through inheritance.
+
 ## The completion table
 It's tab-separated, with a header, and has a row for each thing that may be typed.
 
@@ -78,7 +103,7 @@ It's tab-separated, with a header, and has a row for each thing that may be type
 | `when` | `first`: right after that command's name. `any`: wherever an option can go. An option's name: as its value. `1`, `2`, `3+`: as that argument, where `+` includes all later ones. |
 | `kind` | `command`, `option`, `choice`, `file`, `folder`, or `placeholder` for any other value that the user makes up. |
 | `word` | What to type, or the placeholder's name. |
-| `letter`, `abbreviation` | An option's other spellings, if it has them. |
+| `letter`, `abbreviation` | An option's letter and its main name's abbreviation, if it has them. |
 | `unless` | Don't offer this option once any of these has been typed. |
 | `summary` | Text to show beside it. |
 
@@ -150,8 +175,12 @@ they were read, and stop before the printed text.
   when the options, values and arguments read from it are allowed by its command, with no hidden
   option. Reading those from the example's text is only tested, apart from matching a long name.
 - **Abbreviations:** it's proved that each one in a command's list of options is more than dashes,
-  and begins its own option's name and no other, hidden ones included. That an option has one when it
-  can, and that it's the shortest, is tested.
+  and begins its own option's main name, and no main or old name of another option, even a hidden
+  one. That an option has one when it can, and that it's the shortest, is tested.
+- **Old names:** it's proved that no two of a command's options share a name, and that looking up a
+  long name, main or old, finds its option when it's whole or begins no other option's names. That a
+  whole command line is just as valid with an old name as with the main one is only tested. So are the
+  note, and refusing a name that one option has twice.
 - **The same options everywhere:** it's proved that this list is exactly the command's visible
   options, that the usage lines name just those, and that "not with" names no other. The help
   screen, the page and the table are all written from the list and the lines. That they print all of
