@@ -154,13 +154,15 @@ Its limits:
   matching files take most of a second.
 
 ## What's proved, and what isn't
-Apart from the rule on comments, reading the description is only tested: cutting it into entries,
-and turning those into a command's options, arguments and examples. The other proofs take these as
-they were read, and stop before the printed text.
+No proof covers these three things, which are only tested:
+- Reading the description: cutting it into entries, and turning those into a command's options,
+  arguments and examples. The proofs take these as they were read, apart from the one on comments.
+- That a description with no mistake is accepted.
+- The final text that's printed or saved.
 
+Within those limits:
 - **Comments:** it's proved that a description is refused if a comment stands between a `|` line and
-  the first line of its entry. Which line the message names is only tested, and so is that comments
-  elsewhere are accepted.
+  the first line of its entry. Which line the message names is only tested.
 - **Rules:** it's proved that each `exclusive`, `one-of` and `required` becomes a rule of its
   command, and that a subcommand gets its parent's inherited options. However far down, no command
   allows two inherited options that exclude each other above it, or lets a required choice be left
@@ -171,26 +173,31 @@ they were read, and stop before the printed text.
   options, leave out a required option or choice, or name an option twice in one command line.
   Writing a line as text, with its brackets, bars, dots, values and arguments, is only tested. So is
   that the lines cover every allowed combination, and that there's just one whenever one is enough.
-- **Examples** are all checked before any is printed. It's proved that an example is accepted exactly
-  when the options, values and arguments read from it are allowed by its command, with no hidden
-  option. Reading those from the example's text is only tested, apart from matching a long name.
-- **Abbreviations:** it's proved that each one in a command's list of options is more than dashes,
-  and begins its own option's main name, and no main or old name of another option, even a hidden
-  one. That an option has one when it can, and that it's the shortest, is tested.
-- **Old names:** it's proved that no two of a command's options share a name, and that looking up a
-  long name, main or old, finds its option when it's whole or begins no other option's names. That a
-  whole command line is just as valid with an old name as with the main one is only tested. So are the
-  note, and refusing a name that one option has twice.
-- **The same options everywhere:** it's proved that this list is exactly the command's visible
-  options, that the usage lines name just those, and that "not with" names no other. The help
-  screen, the page and the table are all written from the list and the lines. That they print all of
-  both is tested, and so is which options "not with" and "required" are said of.
-- **Suggestions:** it's proved that the search for dead ends is exact. It accepts some options just
-  when adding visible ones could meet all of the command's rules, given that the command can be run
-  at all. It's also proved that nothing is suggested after options that are a dead end, and that a
-  suggested option is one of the visible ones, isn't a repeat unless it's repeatable, and leads to no
-  dead end. Reading the typed words and finding their command are only tested. So is which commands
-  and values are offered, and that no row that fits is left out.
+- **Examples** are all checked before any is printed. It's proved that an example passes exactly
+  when its command allows the options, values and arguments that were read from it, and no option is
+  hidden. Reading those from the example's text is only tested, apart from matching a long name.
+- **Abbreviations:** it's proved that each listed one is more than dashes, and begins its option's
+  main name. It begins no main or old name of any other option, even a hidden one. That an option
+  has one when it can, and that it's the shortest, is only tested.
+- **Old names:** it's proved that no two of a command's options share a name, and that a main or old
+  name finds its option when it's typed in full. So does a name that's cut short, if no other option's
+  name begins that way. That a whole command line is just as valid with an old name as with the main
+  one is only tested. So are the "also" note, and refusing a name that one option has twice.
+- **The same options everywhere:** the help screen, the page and the table are all written from one
+  list of a command's options. It's proved that the list has exactly the visible ones (a group's is
+  empty), that the usage lines name just those, and that "not with" names no other. That each output
+  prints all that it should is only tested, and so is which options get "not with" and "required".
+- **Suggestions:** it's proved that a suggested option is visible, and isn't a repeat unless it's
+  repeatable. For a command that can be run at all, it's also proved that the search for dead ends is
+  exact, that nothing is suggested after a dead end, and that no suggested option leads to one. A dead
+  end here is a set of options that can't meet the command's rules, whichever visible ones are added.
+  These are only tested:
+  - That the search is told correctly which options are visible.
+  - Other dead ends: a wrong word, a required option that's still missing after `--`, and the name of
+    an option whose choices all begin with a dash.
+  - Reading the typed words, and finding their command.
+  - Which commands and values are offered, and that a hidden option's values never are.
+  - That no row that fits is left out.
 - **The bash script** is only tested. It has its own copy of those rules, written in bash.
 - **Links:** it's proved that every command that a page links to has a page. Naming the files,
   saving them, that a link goes to the command that it shows, and the links to options within a
