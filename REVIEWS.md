@@ -61,3 +61,50 @@ Most of these are gaps that README.md or NOTES.md names. Each was tried, and cou
   as one. HTML, emoji and Japanese in text, the smallest and largest widths, and 10,000 commands.
 - `pages` through a link, onto its own description and onto a link out of its folder, and `bash` onto a
   full disk.
+
+## 2027-01-07, a second review, at c374c24
+One small bug. The code hasn't changed since the review above, so its two bugs are still open.
+
+### 1. A valid example is refused for a `~` that no shell would replace
+    command t
+      option --op OP=eq|=~
+      example: t --op =~
+
+- **Input:** `helpgen validate`, or any other action, on that description.
+- **Right answer:** it's accepted. Both bash and sh pass `=~` to the tool unchanged, and it's one of
+  the choices. NOTES.md only refuses a word in which a shell would put the reader's home folder.
+- **What it did:** it exited with 1, and said `line 3: this example has '=<home folder>' for OP, which
+  is one of eq, =~`. Writing `'=~'` gets round it, though the message doesn't say so.
+
+It's the same for the choice `~=`. It also happens to a `~` that's quoted already: with
+`option --p P=k=a:~/b|x`, the example `t --p k='a:~/b'` is refused.
+
+### For the owner to decide
+Each was tried, and could hurt a user. Some are gaps that README.md or NOTES.md names.
+- **A last choice that ends in a colon loses it, with no warning.** `option --drive D=C:|D: required:
+  The drive.` has the choices `C:` and `D`, isn't required, and has the summary "required: The drive."
+  `D=C:|D:: The drive.` works, but README.md doesn't say which colon ends an entry's first part.
+- **Tab ignores `completion-ignore-case`.** With that set, `dow` completes to `Downloads/` for a tool
+  with no script, and doesn't once the script is loaded. README.md's limits don't list this.
+- **A user's `ERR` trap can end up on the line.** After `set -E; trap 'echo failed' ERR`, Tab turns
+  `t --zz` into `t failed`, and no longer completes `t --size s`. Few people set that at a prompt.
+- **Two tools can share a page's name.** If `mkfs` has the subcommand `ext4`, and the pages of a tool
+  named `mkfs.ext4` go in the same folder, the later mkfs.ext4.html replaces the other silently.
+- **Variables stop Tab.** `$HOME/Dow` completes for a tool with no script, and doesn't with one. After
+  `t --size $S`, where `--size` has choices, nothing more is offered on that line.
+- **The page of a renamed command stays,** and goes on showing an option that has since been hidden.
+- **`METHOD=GET` isn't a list of one choice,** so the example `t -m DELETE` is accepted.
+- **Continuing Japanese text with `|`** puts a space in the middle of the sentence.
+
+### Tried, with nothing found
+- The ticket's promise that nothing else changes: 1,500 random descriptions with no old names gave the
+  same usage lines, screens, pages, table and suggestions as a build of 89c0b14.
+- 53 typed lines in a real bash 5.2.15, under each of 25 sets of shell and readline settings. Apart
+  from the above, only `localvar_inherit` with an array named `known` gave trouble, by printing errors.
+- 2,500 random folders of odd file names: under `menu-complete`, `show-all-if-ambiguous` and
+  `completion-ignore-case`, with the cursor inside a closed quote, and with control characters or bytes
+  that aren't UTF-8. Twice, Tab inserted half a character, which was all that two names shared.
+- Tools shaped like tar, with up to 40 modes and 200 options that each suit some of them: `usage` took
+  under 0.6 s. With 5,000 options that are free, paired or in one `one-of`, it took under 1.5 s.
+- One description nested in another, a subcommand named `help`, and Unicode spaces and joiners in text,
+  choices and examples. Eight `pages` at once, and odd spellings of `--out`.
