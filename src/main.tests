@@ -97,6 +97,44 @@ test "blank lines may be inside an entry, and comments between entries" with sce
   })
 }
 
+test "a list of choices can't be wrapped at a bar, and nor can any other entry" with scenarios {
+  (action, entries, line) = each(
+    ("screen", "option --tls MODE=off|optional\n    |required: Whether to use TLS.", 3),
+    ("usage", "option -v\n  option --show WHAT=all|visible\n\n    |hidden: What to show.", 5),
+    ("validate", "argument WORD optional repeatable\n  example: t a\n    | b\n    |sort", 5),
+  )
+  with_description("command t\n  {entries}\n", () => {
+    expect run_command("{action} tool") == CommandResult {
+      exit_code: 1,
+      stderr: "helpgen: line {line}: put a space after the | that continues a line, and keep a "
+        + "list of choices on one line\n",
+    }
+  })
+}
+
+test "a bar may be alone on its line, and a mark may follow its space" with scenarios {
+  text = """
+    command t: Open
+      |
+      | a link.
+      option -m MODE=off|on
+        | required: The mode.
+    """
+  screen = """
+    t - Open a link.
+
+    Usage:
+      t -m MODE
+
+    Options:
+      -m MODE  The mode. (required; one of off, on)
+
+    """
+  with_description(text, () => {
+    expect run_command("screen tool") == CommandResult { stdout: screen }
+  })
+}
+
 test "KEY=VALUE is shown whole, and an example may give it any word" with scenarios {
   text = """
     command t: Run a job.
