@@ -42,9 +42,17 @@ spec fn no_entry_spans_a_comment(rows: [[u8]]) -> Bool {
   }
 }
 
+// A bar that touches a word separates two choices, so a continuing bar has to stand apart.
+spec fn continuing_bars_stand_apart(rows: [[u8]]) -> Bool {
+  every row in rows {
+    if is_continuation(row) { trimmed(row) == "|" or trimmed(row).starts_with("| ") }
+  }
+}
+
 // Returns the one entry that all the others are nested in.
 pub fn parse(source: [u8]) -> Entry {
   claim if succeeds { no_entry_spans_a_comment(rows_of(source)) }
+  claim if succeeds { continuing_bars_stand_apart(rows_of(source)) }
 
   lines = read_lines(source)
   if lines.is_empty() { fail problem_at(1, "the description is empty") }
@@ -61,12 +69,14 @@ pub fn parse(source: [u8]) -> Entry {
 // Drops comments and blank lines, and joins each line that begins with a bar to the one before.
 fn read_lines(source: [u8]) -> List<Line> {
   claim if succeeds { no_entry_spans_a_comment(rows_of(source)) }
+  claim if succeeds { continuing_bars_stand_apart(rows_of(source)) }
 
   spec rows = rows_of(source)
   var lines = List<Line>(), number = 0, follows_comment = false
   for raw in (source.strip_prefix("\u{feff}") else source).split('\n') {
     invariant 0 <= number <= rows.size and _rest.remaining() == rows[number..]
     invariant no_entry_spans_a_comment(rows[..number])
+    invariant continuing_bars_stand_apart(rows[..number])
     invariant follows_comment or can_be_continued(rows[..number])
 
     number += 1
