@@ -24,6 +24,7 @@ None.
     never offered.
 15. A description with no old names gives the same help, pages, usage lines, table and suggestions as
     it did before options could have them.
+16. A line that continues an entry has a space or nothing after its bar, or the description is refused.
 
 ## Other rules
 - The described tool reads its command line as GNU's `getopt_long` does, with command names before
@@ -55,6 +56,7 @@ None.
 - A `|` line is refused if any comment stands between it and the first line of the entry that it
   would continue, whatever the comment says and however it's indented. The message gives the first
   such `|` line, and says to comment that out too or to move the comment.
+- White space at the end of a line never counts, so a `|` with only a tab after it is alone on its line.
 - An example is continued with `|` alone. It's refused if the line before ends in a shell's `\`.
 - A word in which a shell would replace `~` with the reader's home folder can be any free value. It's
   refused where one of a list of choices is needed, even if that list has `~`, until it's quoted.

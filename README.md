@@ -63,11 +63,13 @@ capitals can't be written: `METHOD=GET` is a placeholder.
 A VALUE or an argument that has no choices may be marked `file` or `folder` before the colon, as in
 `option -o --out DIR folder`. Only completion uses the mark.
 
-A line that begins with `|` continues the one before, and one that begins with `#` and a space is a
-comment. Blank lines may come before a `|` line, but a comment inside an entry is a mistake, so to
-comment out an entry, comment out all of its lines. **To comment out a command, comment out its
-entries too.** A comment has no effect on nesting, so any that are left can end up under the command
-before it, with no warning.
+A line that begins with `|` continues the one before. Put a space after the bar, unless it's alone on
+its line. A list of choices stays on one line: `|hidden` is refused, and `| hidden` is the mark.
+
+A line that begins with `#` and a space is a comment. Blank lines may come before a `|` line, but a
+comment inside an entry is a mistake, so to comment out an entry, comment out all of its lines. **To
+comment out a command, comment out its entries too.** A comment has no effect on nesting, so any that
+are left can end up under the command before it, with no warning.
 
 ## Old names
 An option has one letter at most, and any number of long names. The first is its main name, and the
@@ -156,13 +158,14 @@ Its limits:
 ## What's proved, and what isn't
 No proof covers these three things, which are only tested:
 - Reading the description: cutting it into entries, and turning those into a command's options,
-  arguments and examples. The proofs take these as they were read, apart from the one on comments.
+  arguments and examples. The proofs take these as they were read, apart from those on `|` lines.
 - That a description with no mistake is accepted.
 - The final text that's printed or saved.
 
 Within those limits:
-- **Comments:** it's proved that a description is refused if a comment stands between a `|` line and
-  the first line of its entry. Which line the message names is only tested.
+- **Continued lines:** it's proved that a description is refused if a comment stands between a `|`
+  line and the first line of its entry, or if such a line has text after its bar that doesn't begin
+  with a space. Which line the message names is only tested.
 - **Rules:** it's proved that each `exclusive`, `one-of` and `required` becomes a rule of its
   command, and that a subcommand gets its parent's inherited options. However far down, no command
   allows two inherited options that exclude each other above it, or lets a required choice be left

@@ -88,6 +88,13 @@ fn read_lines(source: [u8]) -> List<Line> {
       continue
     }
 
+    if text.starts_with("|") and text != "|" and not text.starts_with("| ") {
+      fail problem_at(
+        number,
+        "put a space after the | that continues a line, and keep a list of choices on one line",
+      )
+    }
+
     if whole.chars.any(char => char.is_unsafe_to_print()) {
       fail problem_at(number, "this line has a tab or another control character")
     }

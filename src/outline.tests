@@ -21,6 +21,11 @@ test "a bar continues a line past a blank one, but not past a comment" {
   }
 }
 
+test "only a space may follow a continuing bar, unless it's alone on its line" {
+  expect parse("a: b\n  |{each("", " ", "\r", "\t")}\n").body == "b"
+  expect parse("a: b\n  |{each("c", "|", ":", "\tc", "\u{a0}c")}") fails Problem { line: 2, .. }
+}
+
 test "a comment has no effect on nesting" {
   expect parse("a\n  b\n  # c\n    d\n# e\n  f") == parse("a\n  b\n\n    d\n\n  f")
 }
