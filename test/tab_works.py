@@ -179,6 +179,15 @@ def check_command_names(bash):
     expect(bash, "n '' ab \t", "", "ab")
 
 
+def check_tildes(bash):
+    load(bash, "command c\n  option --cache DIR=~/.cache|/var/cache\n  option --path P=k=~/a:b")
+    for typed in ["~", "~/", "~/.c", "~/.cache"]:
+        expect(bash, f"c --cache {typed}\t", "--cache", "~/.cache")
+    for typed in ["k=", "k=~/a", "k=\\~/a:", "'k=~/a:"]:
+        expect(bash, f"c --path {typed}\t", "--path", "k=~/a:b")
+    assert bash.line_after("c --path k=~/a:\t") == "c --path k=~/a:"
+
+
 def check_side_by_side(bash):
     tools = ["a-b", "a_b", "a.b", "a_hb"]
     for at, tool in enumerate(tools):
@@ -197,6 +206,7 @@ for settings in ["", ODD_SETTINGS]:
         check_command_names(bash)
         check_hidden_choice(bash)
         check_old_names(bash)
+        check_tildes(bash)
         before = bash.enter("shopt -p; set +o; echo ${!w@} ${!a@} ${!o@} $LC_ALL")
         check_words(bash)
         check_odd_choices(bash)

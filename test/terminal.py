@@ -19,6 +19,7 @@ class Bash:
             os.execve(bash, ["bash", "--norc", "--noprofile", "-i"], settings)
         self.lines = 0
         self.screen()
+        self.enter(r"""bind -x '"\C-t": printf "\1%s\2" "$READLINE_LINE"'""")
 
     def __enter__(self):
         return self
@@ -50,6 +51,10 @@ class Bash:
     def received(self, keys):
         """Types the keys and Enter, and returns the words that the tool gets."""
         return [part.split("\2")[0] for part in self.enter(keys).split("\1")[1:]]
+
+    def line_after(self, keys):
+        """Returns the line that these keys leave, without running it."""
+        return self.received(keys + "\x14\x15")[0]
 
     def listed(self, keys):
         """Returns the words that a second Tab would list after these keys, if there are any."""
