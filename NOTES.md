@@ -25,6 +25,7 @@ None.
 15. A description with no old names gives the same help, pages, usage lines, table and suggestions as
     it did before options could have them.
 16. A line that continues an entry has a space or nothing after its bar, or the description is refused.
+17. A choice that Tab completes, or that a printed example gives, reaches my tool exactly as I listed it.
 
 ## Other rules
 - The described tool reads its command line as GNU's `getopt_long` does, with command names before

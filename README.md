@@ -147,6 +147,9 @@ Its limits:
 - It expands nothing, so `$HOME`, `*.txt`, `{a,b}` and `$(...)` each count as one word of plain text.
   The exception is a `~/` that begins the path being completed. So `~/do` completes, but `$HOME/do`,
   `~ann/do` and `--out=~/do` don't, and nor does a word inside an open `$'`.
+- A choice's `~` is never your home folder, so Tab turns `~/.c` into `\~/.cache`. But bash only lets it
+  change what follows a word's last `=`, `:`, `@` or open quote. If the shell may expand something
+  before that, as in `k=~/a:` or `~ann/a:`, Tab inserts nothing. Quote the `~`, as in `k=\~/a:`.
 - Bash decides which command a Tab belongs to, and 5.2 doesn't ask the script in a few places. Those
   are after a redirection that has an `&`, such as `2>&1`, or that comes before the tool's name, after
   a second `>|`, right after an escaped `;`, `&`, `|`, `(`, `{` or backtick, and on a continued line.

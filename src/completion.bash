@@ -13,7 +13,7 @@ _helpgen_complete_TOOL() {
 
 _helpgen_replies_TOOL() {
   local IFS=' ' LC_ALL=C words=() offers=() lead= home= ending=finished
-  local word written quote is_expanded is_target
+  local word written bare quote is_expanded is_target
   unset GLOBIGNORE
   set -f +eu
   shopt -s dotglob nullglob
@@ -21,7 +21,6 @@ _helpgen_replies_TOOL() {
   ((BASH_VERSINFO[0] * 100 + BASH_VERSINFO[1] < 502)) || shopt -u globskipdots
 
   _helpgen_split_TOOL "$1" && ((${#words[@]} > 0)) && [[ $written == *"$2" ]] || return
-  [[ $written == '~/'* ]] && home=~/
   if [[ $is_target ]]; then
     _helpgen_offer_TOOL file "$word" dashed
   else
@@ -39,15 +38,16 @@ _helpgen_replies_TOOL() {
 }
 
 # Reads $1 as the shell would, but expands nothing. Sets `words` to the finished words, and `word` to
-# the last one. `written` is how that was typed, `quote` is the quote that's still open, and
-# `is_expanded` says if the shell may change it. Redirections are left out of `words`, and `is_target`
+# the last one. `written` is how that was typed, and `bare` is the same with a ' for each piece that
+# isn't plain, unquoted text. `quote` is the quote that's still open, and `is_expanded` says if the
+# shell may change the word, other than at a ~. Redirections are left out of `words`, and `is_target`
 # says if the last word belongs to one. Fails inside a comment or a substitution.
 _helpgen_split_TOOL() {
-  local rest=$1 piece
+  local rest=$1 piece mask
   local redirection='^(<<[<-]?|<[>&]?|>[>|&]?|&>>?)' descriptor='^([0-9]+|\{[A-Za-z0-9_]+})$'
-  words=() word= written= quote= is_expanded= is_target=
+  words=() word= written= bare= quote= is_expanded= is_target=
   while [[ $rest ]]; do
-    piece=${rest:0:1}
+    piece=${rest:0:1} mask=\'
     case $quote:$rest in
       :[$' \t\n']*)
         _helpgen_end_word_TOOL || return 1
@@ -74,9 +74,10 @@ _helpgen_split_TOOL() {
       *)
         piece=${rest:1}; piece=${rest:0:1}${piece%%[$' \t\n\'"\\$`<>&']*}
         word+=$piece
+        [[ $quote ]] || mask=$piece
         [[ $piece == *[\$!]* || (! $quote && $piece == *[]*?}]*) ]] && is_expanded=yes ;;
     esac
-    written+=$piece rest=${rest:${#piece}}
+    written+=$piece bare+=$mask rest=${rest:${#piece}}
   done
   return 0
 }
@@ -87,7 +88,7 @@ _helpgen_end_word_TOOL() {
     [[ $is_target ]] || words+=("$word")
     is_target=
   fi
-  word= written= is_expanded=
+  word= written= bare= is_expanded=
 }
 
 # Sets `piece` to the $(...), ${...}, <(...) or `...` that $1 begins with. Fails if it isn't closed.
@@ -159,11 +160,11 @@ _helpgen_offer_TOOL() {
   esac
 }
 
-# Does that for a file or a folder. `home` is what the shell will make of a leading ~/, if there's one.
+# Does that for a file or a folder. Sets `home` to what the shell will make of a leading ~/, if any.
 _helpgen_offer_paths_TOOL() {
   local name=${2##*/} folder place paths path
   folder=${2:0:${#2}-${#name}} place=$folder
-  [[ $home ]] && place=$home${folder:2}
+  [[ $written == '~/'* ]] && home=~/ place=$home${folder:2}
   set +f
   paths=("$place$name"*)
   set -f
@@ -294,12 +295,16 @@ _helpgen_search_TOOL() {
 _helpgen_insertions_TOOL() {
   local offer ends=() common
   _helpgen_split_TOOL "$1" && [[ ! $is_expanded && $1 != '#'* && $quote != \$\' ]] || return
+  [[ ! $home ]] && _helpgen_expands_TOOL "$bare" && return
   for offer in "${offers[@]}"; do
     [[ $offer == "$word"* ]] && ends+=("${offer:${#word}}")
   done
   ((${#ends[@]} > 0)) || return
   _helpgen_escape_TOOL
   [[ $home && ! $1 ]] && ends=("${ends[@]/#'\~/'/'~/'}")
+
+  # After text such as ~: bash is still reading a user's name, and gives up on it at a quote.
+  [[ ! $home ]] && _helpgen_expands_TOOL "$bare/" && ends=("${ends[@]/#/'""'}")
 
   # Readline inserts what all the replies begin with. If that would stop halfway through an escape,
   # an empty pair of quotes makes the first reply differ sooner.
@@ -318,6 +323,18 @@ _helpgen_insertions_TOOL() {
     ends=("${ends[@]/%"$quote"/"$quote$quote"}")
   fi
   printf '%s\n' "${ends[@]}"
+}
+
+# Whether bash may replace a ~ in any word that begins with $1, which is spelled as `bare` is. It
+# does at the start of a word, and after the first = or any : of one that looks like an assignment.
+_helpgen_expands_TOOL() {
+  local user=$'~[-+.@_[:alnum:]\x80-\xff]*' pattern
+  if [[ $1 =~ ^[A-Za-z_][A-Za-z0-9_]*\+?= ]]; then
+    pattern="(^[^=]*=|:)(~[^/:']*=)?$user(=~[^/:']*)?[/:]"
+  else
+    pattern="^$user((:|=~)[^/']*)?/"
+  fi
+  [[ $1 =~ $pattern ]]
 }
 
 # Escapes each of `ends`, for a place where `quote` is open.

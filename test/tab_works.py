@@ -180,12 +180,13 @@ def check_command_names(bash):
 
 
 def check_tildes(bash):
-    load(bash, "command c\n  option --cache DIR=~/.cache|/var/cache\n  option --path P=k=~/a:b")
+    load(bash, "command c\n  option --cache DIR=~/.cache|/var/cache\n  option --path P=k=~/a:b|~:b")
     for typed in ["~", "~/", "~/.c", "~/.cache"]:
         expect(bash, f"c --cache {typed}\t", "--cache", "~/.cache")
     for typed in ["k=", "k=~/a", "k=\\~/a:", "'k=~/a:"]:
         expect(bash, f"c --path {typed}\t", "--path", "k=~/a:b")
     assert bash.line_after("c --path k=~/a:\t") == "c --path k=~/a:"
+    expect(bash, "c --path ~:\t", "--path", "~:b")
 
 
 def check_side_by_side(bash):
