@@ -25,6 +25,7 @@ DESCRIPTION += "".join(
 REDIRECTIONS = [">log", "> 'a log'", "2>>log", "<notes.txt", ">|log", "<>log", "<<< x", "{fd}>log"]
 ODD_NAMES = [odd for odd in ODD if odd not in "./"] + ["|", " ", "a\tb", "a\nb\n", "\udcff"]
 FILES = ["notes.txt", "docs/one", "docs/.dot", "docs/new/x", "docs/old/x"]
+FILES += ["case/Downloads/File", "case/Report1", "case/report2"]
 FILES += ["my docs/a b", "a:b=c", "-x", "~/tilde"]
 FILES += [f"odd/{at}/{name}" for at, name in enumerate(ODD_NAMES)]
 FILES += [f"odd/in{at}/{name}/z" for at, name in enumerate(ODD_NAMES)]
@@ -123,6 +124,22 @@ def check_odd_files(bash):
             expect(bash, f"t --in={quote}odd/in{at}/		x", f"--in=odd/in{at}/{name}/z", "x")
 
 
+def check_ignored_case(bash):
+    bash.enter("bind 'set completion-ignore-case on'")
+    expect(bash, "t --in case/dow\t\t", "--in", "case/Downloads/File")
+    expect(bash, "t --out=case/dow\t", "--out=case/Downloads/")
+    expect(bash, "t --in ~/NOT\t", "--in", os.path.abspath("home/notes.txt"))
+    assert bash.line_after("t >NOT\t") == "t >notes.txt "
+    assert bash.listed("t --in case/REP") == ["Report1", "report2"]
+    expect(bash, "t --in case/rep\t", "--in", "case/report")
+    expect(bash, "t --in CASE/dow\t", "--in", "CASE/dow")
+    expect(bash, "t --SI\t", "--SI")
+    expect(bash, "t --size SM\t", "--size", "SM")
+    expect(bash, "n A\t", "A")
+    bash.enter("bind 'set completion-ignore-case off'")
+    expect(bash, "t --in case/dow\t", "--in", "case/dow")
+
+
 def check_redirections(bash):
     for redirection in REDIRECTIONS:
         expect(bash, f"t {redirection} --si\tsm\t", "--size", "small")
@@ -213,6 +230,7 @@ for settings in ["", ODD_SETTINGS]:
         check_odd_choices(bash)
         check_files(bash)
         check_odd_files(bash)
+        check_ignored_case(bash)
         check_redirections(bash)
         check_nothing_runs(bash)
         assert bash.enter("shopt -p; set +o; echo ${!w@} ${!a@} ${!o@} $LC_ALL") == before
