@@ -21,10 +21,15 @@ def escaped(word):
     return re.sub(r"([^\w=:-])", r"\\\1", word)
 
 
+def awaits_value(words):
+    """Whether the last word is an option that takes any next word as its value."""
+    return output("suggest", "tool", "--", *words, "--").split("\t")[0] in PATHS
+
+
 def compare(tool_name, words, rng):
     *earlier, typed = words
     rows = [row.split("\t") for row in output("suggest", "tool", "--", *words).splitlines()]
-    is_attached = re.match("--.*=", typed) and "--" not in earlier
+    is_attached = re.match("--.*=", typed) and "--" not in earlier and not awaits_value(earlier)
     lead, text = re.match("(.*?=)(.*)" if is_attached else "()(.*)", typed).groups()
     offers = [
         offer for kind, word, _ in rows for offer in PATHS.get(kind, [word]) if offer.startswith(text)
@@ -66,6 +71,7 @@ def is_saved_and_valid(lines):
 def check(tool, rng):
     assert is_saved_and_valid(tool.lines(rng))
     load(tool.name)
+    bash.enter(f"bind 'set completion-ignore-case {rng.choice(['on', 'off'])}'")
     for _ in range(15):
         compare(tool.name, draw_words(tool, rng), rng)
     if rng.random() < 0.3:

@@ -56,7 +56,7 @@ class Bash:
         """Returns the line that these keys leave, without running it."""
         return self.received(keys + "\x14\x15")[0]
 
-    def listed(self, keys):
+    def listed(self, keys, by="\x1b?"):
         """Returns the words that a second Tab would list after these keys, if there are any."""
-        shown = self.enter(keys + "\x1b?\x15").split("<ready")[0]
+        shown = self.enter(keys + by + "\x15").split("<ready")[0]
         return shown.partition("\n")[2].split()
