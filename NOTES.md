@@ -81,3 +81,6 @@ None.
   Its choices are offered after `--level=`.
 - Tab offers files whose names begin with a dot, as bash does. It writes a file such as `-x` as
   `./-x` wherever the tool wouldn't take `-x` for a value. A folder gets a `/`, and no space after it.
+- With `completion-ignore-case` on, the user's locale says which letters are the same, and Tab never
+  shortens a word. It inserts nothing where that would lose one of several matches, as with the
+  folders `Docs` and `docs`, or the options `-A` and `-a`. A second Tab lists them.

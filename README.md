@@ -142,6 +142,9 @@ It needs bash 5 and nothing else, and scripts for different tools work side by s
 and nothing for a `placeholder`. What it inserts is quoted so that the tool receives it exactly. A
 redirection isn't an argument, and its target completes as a file.
 
+While readline's `completion-ignore-case` is on, the last part of a path matches in any case, and a
+name is inserted as it's spelled on disk. Commands, options and choices always match by exact case.
+
 Its limits:
 - Anyone can read the names and choices of hidden options in the script.
 - It expands nothing, so `$HOME`, `*.txt`, `{a,b}` and `$(...)` each count as one word of plain text.
@@ -150,6 +153,8 @@ Its limits:
 - A choice's `~` is never your home folder, so Tab turns `~/.c` into `\~/.cache`. But bash only lets it
   change what follows a word's last `=`, `:`, `@` or open quote. If the shell may expand something
   before that, as in `k=~/a:` or `~ann/a:`, Tab inserts nothing. Quote the `~`, as in `k=\~/a:`.
+- Nor can it change the case of what comes before one of those, so `note:` doesn't complete to
+  `Note:1`, though `note` and `'note:` do.
 - Bash decides which command a Tab belongs to, and 5.2 doesn't ask the script in a few places. Those
   are after a redirection that has an `&`, such as `2>&1`, or that comes before the tool's name, after
   a second `>|`, right after an escaped `;`, `&`, `|`, `(`, `{` or backtick, and on a continued line.

@@ -12,13 +12,15 @@ _helpgen_complete_TOOL() {
 }
 
 _helpgen_replies_TOOL() {
-  local IFS=' ' LC_ALL=C words=() offers=() lead= home= ending=finished
+  local locale=${LC_ALL-} # Text is read as bytes, but it takes the user's locale to ignore its case.
+  local IFS=' ' LC_ALL=C words=() offers=() lead= home= are_paths= ignores_case= ending=finished
   local word written bare quote is_expanded is_target
   unset GLOBIGNORE
   set -f +eu
   shopt -s dotglob nullglob
   shopt -u failglob nocaseglob nocasematch
   ((BASH_VERSINFO[0] * 100 + BASH_VERSINFO[1] < 502)) || shopt -u globskipdots
+  [[ $(builtin bind -v 2> /dev/null) == *'completion-ignore-case on'* ]] && ignores_case=yes
 
   _helpgen_split_TOOL "$1" && ((${#words[@]} > 0)) && [[ $written == *"$2" ]] || return
   if [[ $is_target ]]; then
@@ -29,12 +31,17 @@ _helpgen_replies_TOOL() {
 
   # A second Tab only lists the words. But readline may insert a lone one even then.
   if [[ $COMP_TYPE == 63 ]] && ((${#offers[@]} > 1)); then
-    offers=("${offers[@]#"$lead"}")
-    printf '%s\n' "${offers[@]//$'\n'/?}"
+    _helpgen_list_TOOL
   else
     _helpgen_insertions_TOOL "${written%"$2"}"
   fi
   echo "$ending"
+}
+
+# Prints the offers for the user to read.
+_helpgen_list_TOOL() {
+  local names=("${offers[@]#"$lead"}")
+  printf '%s\n' "${names[@]//$'\n'/?}"
 }
 
 # Reads $1 as the shell would, but expands nothing. Sets `words` to the finished words, and `word` to
@@ -165,11 +172,9 @@ _helpgen_offer_paths_TOOL() {
   local name=${2##*/} folder place paths path
   folder=${2:0:${#2}-${#name}} place=$folder
   [[ $written == '~/'* ]] && home=~/ place=$home${folder:2}
-  set +f
-  paths=("$place$name"*)
-  set -f
+  _helpgen_glob_TOOL "$place$name"
 
-  lead+=$folder
+  lead+=$folder are_paths=yes
   for path in "${paths[@]}"; do
     name=${path##*/}
     if [[ -d $path ]]; then
@@ -179,6 +184,14 @@ _helpgen_offer_paths_TOOL() {
     fi
     if [[ ! $3 && $folder$name == -* ]]; then offers+=("./$lead$name"); else offers+=("$lead$name"); fi
   done
+}
+
+# Sets `paths` to those that begin with $1. Only in its last part can case be ignored.
+_helpgen_glob_TOOL() {
+  [[ $ignores_case ]] && local LC_ALL=$locale && shopt -s nocaseglob
+  set +f
+  paths=("$1"*)
+  set -f
 }
 
 # Reads the words after the command's name, and fails at a mistake.
@@ -293,25 +306,28 @@ _helpgen_search_TOOL() {
 
 # Prints, for each offer, the text that finishes it after $1, the part of the word that stays.
 _helpgen_insertions_TOOL() {
-  local offer ends=() common
+  local offer ends=() starts common
   _helpgen_split_TOOL "$1" && [[ ! $is_expanded && $1 != '#'* && $quote != \$\' ]] || return
   [[ ! $home ]] && _helpgen_expands_TOOL "$bare" && return
   for offer in "${offers[@]}"; do
     [[ $offer == "$word"* ]] && ends+=("${offer:${#word}}")
   done
-  ((${#ends[@]} > 0)) || return
   _helpgen_escape_TOOL
   [[ $home && ! $1 ]] && ends=("${ends[@]/#'\~/'/'~/'}")
 
   # After text such as ~: bash is still reading a user's name, and gives up on it at a quote.
   [[ ! $home ]] && _helpgen_expands_TOOL "$bare/" && ends=("${ends[@]/#/'""'}")
 
-  # Readline inserts what all the replies begin with. If that would stop halfway through an escape,
-  # an empty pair of quotes makes the first reply differ sooner.
-  common=${ends[0]}
-  for offer in "${ends[@]}"; do
-    while [[ $offer != "$common"* ]]; do common=${common%?}; done
-  done
+  # At a Tab, readline inserts what all the replies begin with. An empty one makes it insert nothing.
+  _helpgen_share_TOOL
+  if [[ $ignores_case && $COMP_TYPE =~ ^(9|33|64)$ ]] && _helpgen_misleads_TOOL; then
+    _helpgen_list_TOOL
+    echo
+    return
+  fi
+  ((${#ends[@]} > 0)) || return
+
+  # If it would stop halfway through an escape, an empty pair of quotes makes a reply differ sooner.
   if [[ $quote != \' && ${common//'\\'} == *\\ ]]; then
     ends[0]=${common%?}'""'${ends[0]:${#common}-1}
   fi
@@ -323,6 +339,36 @@ _helpgen_insertions_TOOL() {
     ends=("${ends[@]/%"$quote"/"$quote$quote"}")
   fi
   printf '%s\n' "${ends[@]}"
+}
+
+# Sets `common` to what readline finds that all of `ends` begin with. If it ignores case, `starts` is
+# how each of them spells that.
+_helpgen_share_TOOL() {
+  local end
+  [[ $ignores_case ]] && local LC_ALL=$locale && shopt -s nocasematch
+  common=${ends[0]} starts=()
+  for end in "${ends[@]}"; do
+    while [[ $end != "$common"* ]]; do common=${common%?}; done
+  done
+  [[ $ignores_case ]] && for end in "${ends[@]}"; do starts+=("${end:0:${#common}}"); done
+  shopt -u nocasematch
+}
+
+# Whether inserting `common`, which was found by ignoring case, would lose some of several offers.
+_helpgen_misleads_TOOL() {
+  local start
+  ((${#offers[@]} > 1)) || return
+  if [[ $are_paths ]]; then
+    # Some may be spelled otherwise in the part of the word that stays, or be folders like a/ and A/.
+    ((${#ends[@]} < ${#offers[@]})) || [[ $common == */ && $common == "${ends[0]}" ]] && return
+
+    # A path may be respelled later. But readline loses its place if a letter has more bytes in one
+    # case than in the other, so compare just where the characters begin.
+    starts=("${starts[@]//[!$'\x80'-$'\xbf']/.}")
+    starts=("${starts[@]//[!.]/+}")
+  fi
+  for start in "${starts[@]}"; do [[ $start == "${starts[0]}" ]] || return 0; done
+  return 1
 }
 
 # Whether bash may replace a ~ in any word that begins with $1, which is spelled as `bare` is. It

@@ -25,7 +25,8 @@ DESCRIPTION += "".join(
 REDIRECTIONS = [">log", "> 'a log'", "2>>log", "<notes.txt", ">|log", "<>log", "<<< x", "{fd}>log"]
 ODD_NAMES = [odd for odd in ODD if odd not in "./"] + ["|", " ", "a\tb", "a\nb\n", "\udcff"]
 FILES = ["notes.txt", "docs/one", "docs/.dot", "docs/new/x", "docs/old/x"]
-FILES += ["case/Downloads/File", "case/Report1", "case/report2"]
+FILES += ["case/Downloads/File", "case/Report1", "case/report2", "case/Été"]
+FILES += ["case/Twin/a", "case/twin/b", "case/\u212a\u212ak1", "case/k\u212a\u212a2"]
 FILES += ["my docs/a b", "a:b=c", "-x", "~/tilde"]
 FILES += [f"odd/{at}/{name}" for at, name in enumerate(ODD_NAMES)]
 FILES += [f"odd/in{at}/{name}/z" for at, name in enumerate(ODD_NAMES)]
@@ -132,10 +133,17 @@ def check_ignored_case(bash):
     assert bash.line_after("t >NOT\t") == "t >notes.txt "
     assert bash.listed("t --in case/REP") == ["Report1", "report2"]
     expect(bash, "t --in case/rep\t", "--in", "case/report")
+    expect(bash, "t --in case/éT\t", "--in", "case/Été")
+    assert bash.listed("t --in case/tw", by="\t\t") == ["Twin/", "twin/"]
+    expect(bash, "t --in case/kkk\t", "--in", "case/kkk")
     expect(bash, "t --in CASE/dow\t", "--in", "CASE/dow")
     expect(bash, "t --SI\t", "--SI")
     expect(bash, "t --size SM\t", "--size", "SM")
     expect(bash, "n A\t", "A")
+    load(bash, "command m\n  option -a MODE=Fast|fair\n  option -A")
+    assert bash.listed("m -", by="\t\t") == ["-A", "-a"]
+    assert bash.listed("m -a ", by="\t\t") == ["Fast", "fair"]
+    expect(bash, "m -a f\t", "-a", "fair")
     bash.enter("bind 'set completion-ignore-case off'")
     expect(bash, "t --in case/dow\t", "--in", "case/dow")
 
