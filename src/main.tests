@@ -223,6 +223,60 @@ test "a placeholder may have several = signs, and be inherited or an argument" w
   })
 }
 
+test "an example may have a ~ that no shell would replace" with scenarios {
+  text = """
+    command t
+      option -o OP=eq|=~|~=: The test.
+      example: t -o =~
+      example: t -o ~=
+    """
+  screen = """
+    t
+
+    Usage:
+      t [-o OP]
+
+    Options:
+      -o OP  The test. (one of eq, =~, ~=)
+
+    Examples:
+      t -o =~
+
+      t -o ~=
+
+    """
+  with_description(text, () => {
+    expect run_command("screen tool") == CommandResult { stdout: screen }
+
+    write_file("tool", "command t\n  option --p P=k=a:~/b|x\n  example: t --p k='a:~/b'\n")
+    expect run_command("usage tool") == CommandResult { stdout: "t [--p P]\n" }
+  })
+}
+
+test "a choice whose ~ a shell would replace is refused, with advice to quote it" with scenarios {
+  text = """
+    command t
+      option --cache DIR=~/.cache|/var/cache
+      example: t --cache '~/.cache'
+      example: t --cache=~/.cache
+      example: t --cache ~/.cache
+    """
+  with_description(text, () => {
+    expect run_command("validate tool") == CommandResult {
+      exit_code: 1,
+      stderr: "helpgen: line 5: this example has '<home folder>/.cache' for DIR, which is one of "
+        + "~/.cache, /var/cache; quote the word, so that a shell leaves its ~ alone\n",
+    }
+
+    word = each("k=a:~/b", "~ann")
+    write_file("tool", "command t\n  option --p P={word}|x\n  example: t --p {word}\n")
+    result = run_command("validate tool")
+    expect result.exit_code == 1
+      and result.stderr.contains("line 3:")
+      and result.stderr.contains("quote the word")
+  })
+}
+
 test "a value can't end at its first =" with scenarios {
   with_description("command t\n  option -e KEY=\n", () => {
     expect run_command("validate tool") == CommandResult {
