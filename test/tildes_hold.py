@@ -1,0 +1,45 @@
+#!/usr/bin/env python3
+"""Gives examples random words that have a ~, and asks bash and sh what they make of each one.
+
+Such a word has to pass for a choice exactly when both shells leave it alone.
+"""
+import os
+import random
+import re
+import shlex
+import subprocess
+
+from program import run, tried
+
+STARTS = ["", "", "~", "~", "k=", "k=~", "_1+=", "k++=", "1=", "k-=", "é=", "'k'=", "k\\=", "="]
+PIECES = [*"~~~//::==", *"k1é+-.@_,%^#]}", "=~", ":~", "root"]
+QUOTED = ["''", '""', "\\~", "\\:", "\\/", "':~/'", '":~"', "'\"'", '"\\":~/"', "\\\\"]
+
+
+def draw_word(rng):
+    pieces = rng.choices(PIECES * 2 + QUOTED, k=rng.randint(0, 5))
+    return rng.choice(STARTS) + "".join(pieces)
+
+
+def are_left_alone(shell, words):
+    # Any name may be a user's on some machine, as root is here.
+    words = [re.sub(r"~[\w.@+-]+", "~root", word) for word in words]
+    script = "".join(f"printf '%s\\n' {word}\n" for word in words)
+    settings = {"PATH": os.environ["PATH"], "HOME": "/a home"}
+    passed = subprocess.check_output([shell], input=script, env=settings, text=True).splitlines()
+    return [[value] == shlex.split(word) for value, word in zip(passed, words, strict=True)]
+
+
+rng = random.Random(0)
+words = sorted({word for _ in range(5000) if "~" in (word := draw_word(rng))})
+words = [word for word in words if not word.startswith(("#", "-"))]
+for word, *verdicts in zip(words, are_left_alone("bash", words), are_left_alone("sh", words)):
+    with open("tool", "w") as file:
+        file.write(f"command t\n option -o V={shlex.split(word)[0]}|x\n example: t -o {word}")
+    result = run("validate", "tool")
+    if all(verdicts):
+        assert result.returncode == 0, (word, result.stderr)
+    else:
+        assert result.returncode == 1 and "quote the word" in result.stderr, (word, result.stderr)
+    tried[all(verdicts)] += 1
+assert min(tried[True], tried[False]) >= 50, f"too little was tested: {tried}"
