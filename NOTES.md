@@ -59,8 +59,11 @@ None.
   such `|` line, and says to comment that out too or to move the comment.
 - White space at the end of a line never counts, so a `|` with only a tab after it is alone on its line.
 - An example is continued with `|` alone. It's refused if the line before ends in a shell's `\`.
-- A word in which a shell would replace `~` with the reader's home folder can be any free value. It's
-  refused where one of a list of choices is needed, even if that list has `~`, until it's quoted.
+- A word in which bash or sh would replace `~` with a home folder can be any free value. It's refused
+  where one of a list of choices is needed, even if that list has `~`, and the message says to quote
+  it. Any other `~`, as in `=~`, `~=` or `k='a:~/b'`, is plain text.
+- In examples and at a Tab, `~name` counts as a home folder whether or not this machine has that user,
+  if the name has only letters, digits, any of `._-+@`, and characters outside ASCII.
 - An abbreviation never ends in `-` or `_`. A name that begins another option's main or old name, as
   `--color` begins `--color-mode`, has none. The option's own old names make no difference.
 - A whole name, main or old, wins over the longer names that it begins.

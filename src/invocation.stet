@@ -4,6 +4,7 @@ import ./abbreviation { matches, matches_only }
 import ./command { Argument, Command, Example, Option, Value, has_unique_names }
 import ./problem { problem_at }
 import ./rules { allows, find_breach }
+import ./shell_words { home_folder }
 
 data Invocation { options: List<Given> = [], operands: List<Text> = [] }
 
@@ -159,7 +160,12 @@ pub fn argument_at(arguments: [Argument], at: Size) -> read Argument? {
 
 fn check_value(value: Value, word: Text) {
   if not value.choices.is_empty() and not value.choices.has(word) {
-    fail mistake("has '{word}' for {value.name}, which is one of {value.choices.join(", ")}")
+    var message = "has '{word}' for {value.name}, which is one of {value.choices.join(", ")}"
+    if word.contains(home_folder) {
+      message.add("; quote the word, so that a shell leaves its ~ alone")
+    }
+
+    fail mistake(message)
   }
 }
 

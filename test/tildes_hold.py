@@ -32,7 +32,8 @@ def are_left_alone(shell, words):
 
 rng = random.Random(0)
 words = sorted({word for _ in range(5000) if "~" in (word := draw_word(rng))})
-words = [word for word in words if not word.startswith(("#", "-"))]
+# A comment is no word, and a value that begins with a dash has to be attached.
+words = [word for word in words if word[0] != "#" and shlex.split(word)[0][0] != "-"]
 for word, *verdicts in zip(words, are_left_alone("bash", words), are_left_alone("sh", words)):
     with open("tool", "w") as file:
         file.write(f"command t\n option -o V={shlex.split(word)[0]}|x\n example: t -o {word}")
