@@ -221,6 +221,16 @@ def check_side_by_side(bash):
     for at, tool in enumerate(tools):
         expect(bash, f"{tool} \t", f"--only{at}")
 
+    pair = ["command paths-x\n  option --size S=small|big\n  command send"]
+    pair += ["command hx\n  option --in F file"]
+    for descriptions in [pair, pair[::-1]]:
+        for description in descriptions:
+            load(bash, description)
+        expect(bash, "paths-x s\t", "send")
+        expect(bash, "paths-x n\t", "n")
+        assert bash.listed("paths-x --size ") == ["big", "small"]
+        expect(bash, "hx --in n\t", "--in", "notes.txt")
+
 
 make_files()
 ODD_SETTINGS = "set -uf; shopt -s nocasematch nocaseglob failglob extglob; IFS=a GLOBIGNORE='*'"
