@@ -24,8 +24,12 @@ None.
     never offered.
 15. A description with no old names gives the same help, pages, usage lines, table and suggestions as
     it did before options could have them.
-16. A line that continues an entry has a space or nothing after its bar, or the description is refused.
-17. A choice that Tab completes, or that a printed example gives, reaches my tool exactly as I listed it.
+16. A line that continues an entry has a space or nothing after its bar, or the description is
+    refused.
+17. A choice that Tab completes, or that a printed example gives, reaches my tool exactly as I
+    listed it.
+18. Loading one tool's script never changes what Tab does for a tool with another name, in either
+    order.
 
 ## Other rules
 - The described tool reads its command line as GNU's `getopt_long` does, with command names before
@@ -57,7 +61,7 @@ None.
 - A `|` line is refused if any comment stands between it and the first line of the entry that it
   would continue, whatever the comment says and however it's indented. The message gives the first
   such `|` line, and says to comment that out too or to move the comment.
-- White space at the end of a line never counts, so a `|` with only a tab after it is alone on its line.
+- White space at the end of a line never counts, so a `|` may have just a tab after it.
 - An example is continued with `|` alone. It's refused if the line before ends in a shell's `\`.
 - A word in which bash or sh would replace `~` with a home folder can be any free value. It's refused
   where one of a list of choices is needed, even if that list has `~`, and the message says to quote

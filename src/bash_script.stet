@@ -8,11 +8,13 @@ import ./suggestion { needs_attached_value }
 const functions: Str = embed "completion.bash"
 
 pub fn script_for(tool: Command) -> Text {
-  // Each tool has its own functions, and no two tools' names are spelled alike.
+  // Each tool has its own functions, and no two tools have the same id. An id never has two
+  // underscores in a row, so in a helper's name, such as _helpgen_load__ID, those show where it
+  // begins.
   id = tool.name().replace("_", "_u").replace("-", "_h").replace(".", "_d")
   var script = "# Tab completion for {tool.name()}, written by helpgen. Load it with `source`.\n"
   script.add(functions.replace("TOOL", id))
-  script.add("\n_helpgen_load_{id}() \{\n  case $1 in\n")
+  script.add("\n_helpgen_load__{id}() \{\n  case $1 in\n")
   add_cases(edit script, tool)
   script.add("  esac\n}\n\ncomplete -F _helpgen_complete_{id} {quoted(tool.name())}\n")
   script
