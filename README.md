@@ -221,9 +221,11 @@ Python scripts judge the built program from outside, so `stet test --scripts` ne
 Most draw random tools up to six levels deep from test/model.py, which uses every kind of entry.
 test/outputs_agree.py expands each usage line into command lines, works out every word of each
 screen, page and table, and follows each link. test/examples_hold.py compares the examples that are
-accepted with what sh, bash and getopt make of them. test/suggestions_hold.py finishes each suggested
-line and reads it with getopt. The three test/tab_*.py press Tab in a real bash: they compare it with
-`suggest`, time it, and check that odd names reach the tool exactly and that nothing in them is run.
+accepted with what sh, bash and getopt make of them, and test/tildes_hold.py does so for words that
+have a `~`. test/suggestions_hold.py finishes each suggested line and reads it with getopt. The five
+test/tab_*.py press Tab in a real bash: they compare it with `suggest`, time it, try paths in any
+case, and check that odd names and choices reach the tool exactly and that nothing in them is run.
+test/scripts_stay_apart.py checks that no two tools' scripts define the same thing.
 
 Ten thousand commands of 50 options each take about two seconds. Long webs of rules cost more,
 because exact usage lines can grow exponentially. Among one command's 80 options, 160 random
