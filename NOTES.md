@@ -4,74 +4,68 @@
 None.
 
 ## Rules that must always hold
-1. If I type what a usage line shows, the description allows it.
-2. Every way to use a command's visible options is on one of its usage lines.
-3. If I copy a printed example, it's valid for the command whose page it's on.
+1. If I type what a usage line shows, the description allows it. Every way to use a command's visible
+   options is on one of its lines.
+2. A command's usage lines, help screen, reference page and completion rows show the same options.
+   Neither a hidden option nor its values are ever shown or suggested. An old name is never offered,
+   and apart from my own text and examples, it's only shown in its visible option's note.
+3. My tool receives what helpgen gave me. A printed example is valid for the command whose page it's
+   on, what Tab inserts arrives exactly, and a choice from either one arrives just as I listed it.
 4. If I type a listed abbreviation, it matches exactly one option, even counting hidden options and
    old names.
-5. A command's usage lines, help screen, reference page and completion rows show the same options,
-   and none of them shows a hidden one.
-6. Wrapping never loses a word, and every link on a reference page leads somewhere.
-7. Text is never joined to an entry across a comment.
-8. A placeholder appears in every output just as I wrote it.
+5. A command line is just as valid with an old name in full as with the main name.
+6. My text comes out whole. Wrapping never loses a word, and a placeholder appears in every output
+   just as I wrote it.
+7. Every link on a reference page leads somewhere.
+8. A description is refused if a line would continue an entry across a comment, or has anything but a
+   space right after its bar.
 9. Whatever is suggested can be finished as a valid command line, with no hidden option added, and
-   nothing that fits is left out.
-10. Neither a hidden option nor its values are ever suggested.
-11. The bash script offers what `suggest` does, and my tool receives exactly what Tab inserted.
-12. The bash script never runs text from the description or from the typed line.
-13. A command line is just as valid with an old name in full as with the main name.
-14. Apart from my own text and examples, an old name is only shown in its visible option's note. It's
-    never offered.
-15. A description with no old names gives the same help, pages, usage lines, table and suggestions as
-    it did before options could have them.
-16. A line that continues an entry has a space or nothing after its bar, or the description is
-    refused.
-17. A choice that Tab completes, or that a printed example gives, reaches my tool exactly as I
-    listed it.
-18. Loading one tool's script never changes what Tab does for a tool with another name, in either
+   nothing that fits is left out. The bash script offers what `suggest` does.
+10. The bash script never runs text from the description or from the typed line.
+11. Loading one tool's script never changes what Tab does for a tool with another name, in either
     order.
 
 ## Other rules
-- The described tool reads its command line as GNU's `getopt_long` does, with command names before
-  options. So `parcel send -v` is valid, `parcel -v send` isn't, and long names can be abbreviated.
-- Reference pages are HTML files, and the completion table is tab-separated text.
-- An example goes under the command that it runs, so one that runs a subcommand is refused.
-- A subcommand keeps a rule for the options that it inherits. If it inherits only some of a `one-of`,
-  those still exclude each other, but none is required.
+### The description
 - A description is refused if a command can't be run, if an option can never be given, or if a
   command or a visible option can only be used along with a hidden option.
 - A command has subcommands or arguments, and not both. A required argument can't follow an optional
-  one. An option can't repeat one of its own names or reuse an inherited one, main or old. Two
-  subcommands can't differ only in case.
+  one. Two subcommands can't differ only in case.
+- A subcommand keeps each rule for the options that it inherits.
 - Names are ASCII letters, digits, `-` and `_`, and the tool's own may have dots. Other text is any
   UTF-8 without tabs, control characters or marks that set its direction. Those marks are refused
   even in Hebrew or Arabic help, since they can make a line look unlike what it says.
 - A name in capitals begins with A to Z, and may also have digits and any of `_-:/@,`. So
   `CHARSET=UTF-8` is one placeholder, `LEVEL=1` has one choice, and `KEY=` is refused.
-- A usage line calls an option by its letter if it has one, and names it once. The exception is
-  where tangles of rules, or the parts of one large tangle, would multiply to more than six lines.
-  There the extra ones stay inside the line, as alternatives that may repeat a name.
-- Usage lines have no limit on their size, and are never loosened. So very tangled rules can take
-  minutes, even among hidden options.
-- A command that needs several usage lines may get more than the fewest possible, and rarely one that
-  adds nothing to the others.
-- An example may bundle letters, abbreviate names and use `--`. A value that begins with a dash has
-  to be attached, as in `--offset=-5`. Pipes, redirections, variables and wildcards are refused
-  unless they're quoted, and so are hidden options.
-- A `|` line is refused if any comment stands between it and the first line of the entry that it
-  would continue, whatever the comment says and however it's indented. The message gives the first
-  such `|` line, and says to comment that out too or to move the comment.
+- A `file` or `folder` mark is refused on a flag, on choices, and along with the other mark.
+- A comment inside an entry is refused whatever it says and however it's indented. The message gives
+  the first `|` line after it, and says to comment that out too or to move the comment.
 - White space at the end of a line never counts, so a `|` may have just a tab after it.
+
+### Command lines and examples
+- The described tool reads its command line as GNU's `getopt_long` does, with command names before
+  options. So `parcel send -v` is valid, `parcel -v send` isn't, and an example may bundle letters,
+  abbreviate long names and use `--`. A whole name, main or old, wins over the longer names that it
+  begins. A value that begins with a dash has to be attached, as in `--offset=-5`.
+- An example is refused if it runs a subcommand of the command that it's under, or has a hidden
+  option. So are pipes, redirections, variables and wildcards, unless they're quoted.
 - An example is continued with `|` alone. It's refused if the line before ends in a shell's `\`.
 - A word in which bash or sh would replace `~` with a home folder can be any free value. It's refused
   where one of a list of choices is needed, even if that list has `~`, and the message says to quote
   it. Any other `~`, as in `=~`, `~=` or `k='a:~/b'`, is plain text.
 - In examples and at a Tab, `~name` counts as a home folder whether or not this machine has that user,
   if the name has only letters, digits, any of `._-+@`, and characters outside ASCII.
+- A message about an example calls an option by its main name, whichever name was typed.
+
+### Help and pages
+- A usage line calls an option by its letter if it has one, and names it once. The exception is
+  where tangles of rules, or the parts of one large tangle, would multiply to more than six lines.
+  There the extra ones stay inside the line, as alternatives that may repeat a name.
+- Usage lines have no limit on their size, so very tangled rules can take minutes, even among hidden
+  options. A command that needs several lines may get more than the fewest possible, and rarely one
+  that adds nothing to the others.
 - An abbreviation never ends in `-` or `_`. A name that begins another option's main or old name, as
   `--color` begins `--color-mode`, has none. The option's own old names make no difference.
-- A whole name, main or old, wins over the longer names that it begins.
-- A message about an example calls an option by its main name, whichever name was typed.
 - "Not with" in the help, and `unless` in the table, include the conflicts that several rules imply
   together. They're about pairs, so a dead end that takes three options isn't shown there.
 - Help is 80 columns wide unless `--width` says otherwise. A word, a quoted word in an example, or an
@@ -80,8 +74,8 @@ None.
   that's written among those in narrow characters stays whole.
 - A page is named after its command, as in `parcel.carrier.add.html`. `pages` replaces those files,
   and never removes a file, even the page of a command that's gone.
-- A `file` or `folder` mark changes only the kind of a row in the table. It's refused on a flag, on
-  choices, and along with the other mark.
+
+### Suggestions and Tab
 - A line is only finished by adding words at its end. So after `--`, nothing is suggested if a
   required option is still missing.
 - An option whose choices all begin with a dash, as in `--level N=-1|-2`, isn't suggested by name.
