@@ -27,3 +27,16 @@ test "the table has each command, option, value and argument, and nothing hidden
 
     """
 }
+
+test "a choice may end in a colon, even the last one" {
+  pages = pages_from(["option --drive D=C:|D:: The drive.", "option folder -o DIR: Where."])
+  expect table_of(pages).replace("\t", "|") == """
+    command|when|kind|word|letter|abbreviation|unless|summary
+    tool|any|option|--drive||--d|--drive|The drive.
+    tool|--drive|choice|C:||||The drive.
+    tool|--drive|choice|D:||||The drive.
+    tool|any|option|-o|-o||-o|Where.
+    tool|-o|folder|DIR||||Where.
+
+    """
+}

@@ -95,6 +95,34 @@ test "an example or a choice that just fits isn't broken" {
   expect screen(choice, 15).contains("\n  tool\n      (-a | -b)\n")
 }
 
+test "a quoted word in an example stays whole on a narrow screen" {
+  page = pages_from([
+    "option -v inherited: Say more about each step.",
+    "command send: Send it.",
+    "  argument FILE",
+    "  example Send one: tool send -v 'my long file name.txt'",
+  ])[1]
+  expect screen(page, 30) == """
+    tool send - Send it.
+
+    Usage:
+      tool send [-v] FILE
+
+    Arguments:
+      FILE
+
+    Options from tool:
+      -v    Say more about each
+            step.
+
+    Examples:
+      # Send one
+      tool send -v \\
+          'my long file name.txt'
+
+    """
+}
+
 fn bare_words(text: Str) -> List<Text> {
   text.words().filter(word => word != "#" and word != `\`).map(word => Text(word))
 }

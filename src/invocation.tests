@@ -92,6 +92,11 @@ test "a word is only ambiguous if it begins the names of two options" {
   expect renamed_verdict("--hus") == "has --hus, which could be --verbose or --quiet"
 }
 
+test "a hidden option's old name can make a word ambiguous" {
+  expect refusal(["option --size", "option --quiet --silent hidden", "example: tool --si"])
+    == "4: this example has --si, which could be --size or --quiet"
+}
+
 test "a ~ that a shell would replace is any value, but never one of the choices" {
   argument = "argument DIR=~|~/a|a=~|a=b:~|A_1=~|a~"
   expect refusal([argument, "example: tool ~/a"])
@@ -119,4 +124,6 @@ test "a backslash at the end of a line can't slip a forbidden option into an exa
     `example: tool --air a.txt \`,
     "  | --sea b.txt",
   ]) == `6: leave out the \ at the end of a line, since | continues it`
+  expect refusal(["argument FILE repeatable", `example: tool a.txt \`, "  | b.txt"])
+    .starts_with("3: leave out the")
 }

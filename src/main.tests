@@ -309,6 +309,13 @@ test "a screen is wrapped to the width that's asked for" with scenarios {
   })
 }
 
+test "there's no screen for a command that's misspelled" with scenarios {
+  with_description("group t\n  command send\n", () => {
+    expect run_command("screen tool sned")
+      == CommandResult { exit_code: 2, stderr: "helpgen: t has no command 'sned'\n" }
+  })
+}
+
 test "pages are written for every command, or for none" with scenarios {
   with_description("group git\n  command log\n    example: git log -p", () => {
     expect run_command("pages tool -o out").exit_code == 1

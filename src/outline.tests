@@ -1,5 +1,8 @@
 import ./problem { Problem }
 
+const needs_space =
+  "put a space after the | that continues a line, and keep a list of choices on one line"
+
 test "entries nest by their indentation" {
   root = parse("a\n  b\n      c\n  d\n")
   expect root.children.map(child => (child.keyword, child.line)) == [("b", 2), ("d", 4)]
@@ -24,6 +27,15 @@ test "a bar continues a line past a blank one, but not past a comment" {
 test "only a space may follow a continuing bar, unless it's alone on its line" {
   expect parse("a: b\n  |{each("", " ", "\r", "\t")}\n").body == "b"
   expect parse("a: b\n  |{each("c", "|", ":", "\tc", "\u{a0}c")}") fails Problem { line: 2, .. }
+}
+
+test "a | line with several mistakes is refused for its bar, then its text, then its place" {
+  start = each("", "a: b\n# c\n")
+  expect parse("{start}|d\te") fails Problem { message: needs_space, .. }
+  expect parse("{start}{each("| d\te", "\t| d")}") fails Problem {
+    message: "this line has a tab or another control character",
+    ..,
+  }
 }
 
 test "a comment has no effect on nesting" {

@@ -108,6 +108,8 @@ test "a choice that looks like an option is offered only after =" {
   expect offered(text, "--level=") == "-1 - 1"
   expect offered(text, "--") == "--level"
   expect offered(text, "--down=") == "-1 -2"
+  expect printed("command t\n option --level N=-1|-2: How deep.", "--level=")
+    == "choice\t-1\tHow deep.\nchoice\t-2\tHow deep.\n"
 }
 
 test "an old name is read, but never offered" {

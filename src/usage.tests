@@ -28,6 +28,30 @@ test "every line of a split has the other options and the arguments" {
   ]) == ["tool [-a] [-c | -d] [-v] FILE", "tool -b [-d] [-v] FILE"]
 }
 
+test "a split keeps values and optional arguments" {
+  expect usage_of([
+    "argument ID optional repeatable",
+    "option --json",
+    "option --watch",
+    "option --since DATE",
+    "option --last",
+    "exclusive --json --watch",
+    "exclusive --watch --since",
+    "exclusive --since --last",
+  ]) == ["tool [--json] [--since DATE | --last] [ID...]", "tool --watch [--last] [ID...]"]
+}
+
+test "a subcommand that inherits part of a choice needs none of it" {
+  expect usage_of([
+    "option -a inherited",
+    "option -b",
+    "one-of -a -b",
+    "command go",
+    "  argument FROM optional",
+    "  argument TO optional",
+  ]) == ["tool (-a | -b)", "tool COMMAND ...", "tool go [-a] [FROM [TO]]"]
+}
+
 test "a command can be run by itself, and a group can't" {
   expect usage_of(["option -v inherited", "group remote", "  command add"])
     == ["tool [-v]", "tool COMMAND ...", "tool remote COMMAND ...", "tool remote add [-v]"]
