@@ -1,11 +1,17 @@
-// Writes the script that gives a tool Tab completion in bash: completion.bash, and then the facts
-// about each command that it works from. They're all in single quotes, so bash never runs them.
+// Writes the script that gives a tool Tab completion in bash: the functions in bash/, and then the
+// facts about each command that they work from. Those are all in single quotes, so bash never runs
+// them.
 import ./command { Command, Option, Value }
 import ./completion { kind_of }
 import ./conflicts { Conflicts }
 import ./suggestion { needs_attached_value }
 
-const functions: Str = embed "completion.bash"
+const tab: Str = embed "bash/tab.bash"
+const line: Str = embed "bash/line.bash"
+const suggest: Str = embed "bash/suggest.bash"
+const offers: Str = embed "bash/offers.bash"
+const readline: Str = embed "bash/readline.bash"
+const functions: Text = [tab, line, suggest, offers, readline].join("\n")
 
 pub fn script_for(tool: Command) -> Text {
   // Each tool has its own functions, and no two tools have the same id. An id never has two

@@ -1,0 +1,147 @@
+# ---- Choosing what fits, as `helpgen suggest` does
+
+# Adds to `offers` what `helpgen suggest` would. $1 is the unfinished word, and the earlier ones follow.
+_helpgen_suggest__TOOL() {
+  local typed=$1 at name ruled_out=() possible=() operand_count=0
+  local awaiting= are_options_over= unmet left value
+  local -A known=()
+  shift
+
+  # The facts about a command. An option is a position in the arrays from `letters` to `rivals`. A
+  # value or an argument is its kind, and then any choices.
+  local depth subcommands letters longs old_names values traits rivals demands arguments last_repeats
+  _helpgen_load__TOOL "${*// /?} "
+  shift "$depth"
+
+  unmet=${demands[*]}
+  _helpgen_read__TOOL "$@" && _helpgen_search__TOOL "$unmet" forced || return
+  if [[ $are_options_over ]]; then
+    [[ ! $unmet ]] && _helpgen_argument__TOOL && _helpgen_offer__TOOL "$value" "$typed" dashed
+  elif [[ $awaiting ]]; then
+    [[ ${traits[awaiting]} != *hidden* ]] && _helpgen_offer__TOOL "${values[awaiting]}" "$typed"
+  elif [[ $typed == --*=* ]]; then
+    lead=${typed%%=*}=
+    _helpgen_find__TOOL "${typed%%=*}" && _helpgen_addable__TOOL "$at" &&
+      _helpgen_offer__TOOL "${values[at]}" "${typed#*=}" dashed
+  elif [[ $typed != -* && $# == 0 && ${subcommands[*]} ]]; then
+    _helpgen_offer__TOOL "choice ${subcommands[*]}" "$typed"
+  elif [[ $typed != -* ]] && _helpgen_argument__TOOL; then
+    _helpgen_offer__TOOL "$value" "$typed"
+  else
+    for at in "${!longs[@]}"; do
+      name=${longs[at]:-${letters[at]}}
+      [[ $name == "$typed"* && ${traits[at]} != *attached* ]] && _helpgen_addable__TOOL "$at" &&
+        offers+=("$name")
+    done
+  fi
+}
+
+# Reads the words after the command's name, and fails at a mistake.
+_helpgen_read__TOOL() {
+  local word
+  for word; do
+    if [[ $awaiting ]]; then
+      [[ $word != -?* ]] && _helpgen_attach__TOOL "$word" || return
+    elif [[ $are_options_over || $word != -?* ]]; then
+      _helpgen_argument__TOOL && _helpgen_allows__TOOL "$value" "$word" || return
+      ((++operand_count))
+    elif [[ $word == -- ]]; then
+      are_options_over=yes
+    elif [[ $word == --* ]]; then
+      _helpgen_give__TOOL "${word%%=*}" || return
+      [[ $word != *=* ]] || _helpgen_attach__TOOL "${word#*=}" || return
+    else
+      while [[ $word != - && ! $awaiting ]]; do
+        _helpgen_give__TOOL "${word:0:2}" || return
+        word=-${word:2}
+      done
+      [[ $word == - ]] || _helpgen_attach__TOOL "${word:1}" || return
+    fi
+  done
+}
+
+# Records that the option named $1 was typed, or fails if it can't be.
+_helpgen_give__TOOL() {
+  local rival
+  _helpgen_find__TOOL "$1" && [[ ! ${ruled_out[at]} ]] || return
+  [[ ${traits[at]} == *repeatable* ]] || ruled_out[at]=yes
+  for rival in ${rivals[at]}; do ruled_out[rival]=yes; done
+  _helpgen_narrow__TOOL "$unmet" "$at"
+  unmet=$left awaiting=${values[at]:+$at}
+}
+
+# Gives $1 to the option that awaits a value. Fails if there's none, or if it's a wrong choice.
+_helpgen_attach__TOOL() {
+  [[ $awaiting ]] && _helpgen_allows__TOOL "${values[awaiting]}" "$1" && awaiting=
+}
+
+# Whether the value $1 may be the word $2.
+_helpgen_allows__TOOL() {
+  [[ $1 != choice* || ($2 != *' '* && "${1#choice} " == *" $2 "*) ]]
+}
+
+# Sets `at` to the option that $1 names or abbreviates, or fails.
+_helpgen_find__TOOL() {
+  local name found=()
+  for at in "${!longs[@]}"; do
+    for name in ${letters[at]} ${longs[at]} ${old_names[at]}; do
+      [[ $name == "$1"* ]] || continue
+      [[ $name == "$1" ]] && return
+      [[ $1 == --?* ]] && found[at]=yes
+    done
+  done
+  ((${#found[@]} == 1)) && at=${!found[*]}
+}
+
+# Sets `value` to the next argument's, or fails if there's none.
+_helpgen_argument__TOOL() {
+  value=${arguments[operand_count]}
+  [[ ! $value && $last_repeats == true ]] && value=${arguments[-1]}
+  [[ $value ]]
+}
+
+# Whether the option $1 is visible, and the line could be finished with it.
+_helpgen_addable__TOOL() {
+  [[ ${traits[$1]} != *hidden* && ! ${ruled_out[$1]} ]] || return
+  [[ ${possible[$1]} ]] && return
+  _helpgen_narrow__TOOL "$unmet" "$1"
+  _helpgen_search__TOOL "$left"
+}
+
+# A demand such as ,3,x,5, needs one of its options, and has an x for each that's ruled out. Sets
+# `left` to what remains of the demands $1 once the option $2 is given.
+_helpgen_narrow__TOOL() {
+  local demand rival
+  left=
+  for demand in $1; do [[ $demand == *,$2,* ]] || left+=" $demand"; done
+  for rival in ${left:+${rivals[$2]}}; do left=${left//,$rival,/,x,}; done
+}
+
+# Whether visible options can meet all of the demands $1. Keeps each answer in `known`, and marks the
+# options that led to a success in `possible`. $2 is given if the search has had no choice so far.
+_helpgen_search__TOOL() {
+  # Demands that are still as they were at first can be met as they would be on an empty line.
+  [[ $1 == *x* ]] || return 0
+  [[ ${known[$1]} ]] && return "${known[$1]}"
+
+  local demand options tightest fewest= option left rival is_forced=
+  for demand in $1; do
+    [[ $demand == *x* ]] || continue
+    options=(${demand//[,x]/ })
+    [[ ! $fewest || ${#options[@]} -lt $fewest ]] && fewest=${#options[@]} tightest=${options[*]}
+  done
+
+  # Every valid line has such an option, so its rivals need no search of their own.
+  if [[ $2 && $fewest == 1 ]]; then
+    is_forced=yes
+    for rival in ${rivals[tightest]}; do ruled_out[rival]=yes; done
+  fi
+
+  for option in $tightest; do
+    [[ ${traits[option]} == *hidden* ]] && continue
+    _helpgen_narrow__TOOL "$1" "$option"
+    _helpgen_search__TOOL "$left" "$is_forced" && possible[option]=yes known[$1]=0 && return 0
+  done
+  known[$1]=1
+  return 1
+}
