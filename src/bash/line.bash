@@ -1,16 +1,20 @@
 # ---- Reading the shell's line
 
-# Reads $1 as the shell would, but expands nothing. Sets `words` to the finished words, and `word` to
-# the last one. `written` is how that was typed, and `bare` is the same with a ' for each piece that
-# isn't plain, unquoted text. `quote` is the quote that's still open, and `is_expanded` says if the
-# shell may change the word, other than at a ~. Redirections are left out of `words`, and `is_target`
-# says if the last word belongs to one. Fails inside a comment or a substitution.
+# Reads the line $1 as the shell would, but expands nothing. Fails inside a comment or a substitution.
+# Adds the finished words, apart from redirections, to the array that $2 names, and describes the
+# last word in the record that $3 names:
+#   text         the word without its quotes
+#   written      how it was typed
+#   mask         the same, with a ' for each piece that isn't plain, unquoted text
+#   quote        the quote that's still open
+#   is_expanded  whether the shell may change it, other than at a ~
+#   is_target    whether it belongs to a redirection
 _helpgen_split__TOOL() {
-  local rest=$1 piece mask
+  local -n finished=$2 record=$3
+  local rest=$1 piece piece_mask text= written= mask= quote= is_expanded= is_target=
   local redirection='^(<<[<-]?|<[>&]?|>[>|&]?|&>>?)' descriptor='^([0-9]+|\{[A-Za-z0-9_]+})$'
-  words=() word= written= bare= quote= is_expanded= is_target=
   while [[ $rest ]]; do
-    piece=${rest:0:1} mask=\'
+    piece=${rest:0:1} piece_mask=\'
     case $quote:$rest in
       :[$' \t\n']*)
         _helpgen_end_word__TOOL || return 1
@@ -21,14 +25,14 @@ _helpgen_split__TOOL() {
       :\$\'*) piece=${rest:0:2} quote=\$\' ;;
       :\$\"*) piece=${rest:0:2} quote=\" ;;
       \':\'* | \":\"* | \$\':\'*) quote= ;;
-      \':*) piece=${rest%%\'*}; word+=$piece ;;
+      \':*) piece=${rest%%\'*}; text+=$piece ;;
       \$\':*)
         [[ $rest =~ ^([^\'\\]|\\.)+ ]] || return 1
-        piece=$BASH_REMATCH; word+=${piece@E} ;;
-      :\\* | \":\\ | \":\\[$'$`"\\\n']*) piece=${rest:0:2}; [[ $piece == ?$'\n' ]] || word+=${piece:1} ;;
+        piece=$BASH_REMATCH; text+=${piece@E} ;;
+      :\\* | \":\\ | \":\\[$'$`"\\\n']*) piece=${rest:0:2}; [[ $piece == ?$'\n' ]] || text+=${piece:1} ;;
       :\$[\(\{]* | \":\$[\(\{]* | :\`* | \":\`* | :[\<\>]\(*)
         _helpgen_substitution__TOOL "$rest" || return 1
-        word+=$piece is_expanded=yes ;;
+        text+=$piece is_expanded=yes ;;
       :[\<\>]* | :\&\>*)
         [[ $piece != '&' && $written =~ $descriptor ]] && written=
         _helpgen_end_word__TOOL && [[ $rest =~ $redirection ]] || return 1
@@ -36,25 +40,29 @@ _helpgen_split__TOOL() {
         continue ;;
       *)
         piece=${rest:1}; piece=${rest:0:1}${piece%%[$' \t\n\'"\\$`<>&']*}
-        word+=$piece
-        [[ $quote ]] || mask=$piece
+        text+=$piece
+        [[ $quote ]] || piece_mask=$piece
         [[ $piece == *[\$!]* || (! $quote && $piece == *[]*?}]*) ]] && is_expanded=yes ;;
     esac
-    written+=$piece bare+=$mask rest=${rest:${#piece}}
+    written+=$piece mask+=$piece_mask rest=${rest:${#piece}}
   done
-  return 0
+  record[text]=$text record[written]=$written record[mask]=$mask record[quote]=$quote
+  record[is_expanded]=$is_expanded record[is_target]=$is_target
 }
 
+# Keeps the word that's been read, and starts the next. Fails if the word began a comment.
+# Changes: finished, text, written, mask, is_expanded, is_target
 _helpgen_end_word__TOOL() {
   [[ $written == '#'* ]] && return 1
   if [[ $written ]]; then
-    [[ $is_target ]] || words+=("$word")
+    [[ $is_target ]] || finished+=("$text")
     is_target=
   fi
-  word= written= bare= is_expanded=
+  text= written= mask= is_expanded=
 }
 
-# Sets `piece` to the $(...), ${...}, <(...) or `...` that $1 begins with. Fails if it isn't closed.
+# Finds the $(...), ${...}, <(...) or `...` that $1 begins with. Fails if it isn't closed.
+# Sets: piece
 _helpgen_substitution__TOOL() {
   local at char closers=
   for ((at = 0; at < ${#1}; at++)); do

@@ -17,7 +17,7 @@ _helpgen_offer__TOOL() {
 _helpgen_offer_paths__TOOL() {
   local name=${2##*/} folder place paths path
   folder=${2:0:${#2}-${#name}} place=$folder
-  [[ $written == '~/'* ]] && home=~/ place=$home${folder:2}
+  [[ ${last[written]} == '~/'* ]] && home=~/ place=$home${folder:2}
   _helpgen_glob__TOOL "$place$name"
 
   lead+=$folder are_paths=yes

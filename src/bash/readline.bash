@@ -8,17 +8,20 @@ _helpgen_list__TOOL() {
 
 # Prints, for each offer, the text that finishes it after $1, the part of the word that stays.
 _helpgen_insertions__TOOL() {
-  local offer ends=() starts common
-  _helpgen_split__TOOL "$1" && [[ ! $is_expanded && $1 != '#'* && $quote != \$\' ]] || return
-  [[ ! $home ]] && _helpgen_expands__TOOL "$bare" && return
+  local offer ends=() starts common words=()
+  local -A kept=()
+  _helpgen_split__TOOL "$1" words kept || return
+  local quote=${kept[quote]}
+  [[ ! ${kept[is_expanded]} && $1 != '#'* && $quote != \$\' ]] || return
+  [[ ! $home ]] && _helpgen_expands__TOOL "${kept[mask]}" && return
   for offer in "${offers[@]}"; do
-    [[ $offer == "$word"* ]] && ends+=("${offer:${#word}}")
+    [[ $offer == "${kept[text]}"* ]] && ends+=("${offer:${#kept[text]}}")
   done
-  _helpgen_escape__TOOL
+  _helpgen_escape__TOOL "$quote"
   [[ $home && ! $1 ]] && ends=("${ends[@]/#'\~/'/'~/'}")
 
   # After text such as ~: bash is still reading a user's name, and gives up on it at a quote.
-  [[ ! $home ]] && _helpgen_expands__TOOL "$bare/" && ends=("${ends[@]/#/'""'}")
+  [[ ! $home ]] && _helpgen_expands__TOOL "${kept[mask]}/" && ends=("${ends[@]/#/'""'}")
 
   # At a Tab, readline inserts what all the replies begin with. An empty one makes it insert nothing.
   _helpgen_share__TOOL
@@ -73,7 +76,7 @@ _helpgen_misleads__TOOL() {
   return 1
 }
 
-# Whether bash may replace a ~ in any word that begins with $1, which is spelled as `bare` is. It
+# Whether bash may replace a ~ in any word that begins with $1, which is a word's `mask`. It
 # does at the start of a word, and after the first = or any : of one that looks like an assignment.
 _helpgen_expands__TOOL() {
   local user=$'~[-+.@_[:alnum:]\x80-\xff]*' pattern
@@ -85,9 +88,9 @@ _helpgen_expands__TOOL() {
   [[ $1 =~ $pattern ]]
 }
 
-# Escapes each of `ends`, for a place where `quote` is open.
+# Escapes each of `ends`, for a place where the quote $1 is open.
 _helpgen_escape__TOOL() {
-  local all=${ends[*]} specials char escaped
+  local quote=$1 all=${ends[*]} specials char escaped
   case $quote in
     \') specials=$'\'\n' ;;
     \") specials=$'\\"$`!\n' ;;

@@ -14,7 +14,7 @@ _helpgen_complete_TOOL() {
 _helpgen_replies__TOOL() {
   local locale=${LC_ALL-} # Text is read as bytes, but it takes the user's locale to ignore its case.
   local IFS=' ' LC_ALL=C words=() offers=() lead= home= are_paths= ignores_case= ending=finished
-  local word written bare quote is_expanded is_target
+  local -A last=()
   unset GLOBIGNORE
   set -f +eu
   shopt -s dotglob nullglob
@@ -22,18 +22,19 @@ _helpgen_replies__TOOL() {
   ((BASH_VERSINFO[0] * 100 + BASH_VERSINFO[1] < 502)) || shopt -u globskipdots
   [[ $(builtin bind -v 2> /dev/null) == *'completion-ignore-case on'* ]] && ignores_case=yes
 
-  _helpgen_split__TOOL "$1" && ((${#words[@]} > 0)) && [[ $written == *"$2" ]] || return
-  if [[ $is_target ]]; then
-    _helpgen_offer__TOOL file "$word" dashed
+  _helpgen_split__TOOL "$1" words last || return
+  ((${#words[@]} > 0)) && [[ ${last[written]} == *"$2" ]] || return
+  if [[ ${last[is_target]} ]]; then
+    _helpgen_offer__TOOL file "${last[text]}" dashed
   else
-    _helpgen_suggest__TOOL "$word" "${words[@]:1}"
+    _helpgen_suggest__TOOL "${last[text]}" "${words[@]:1}"
   fi
 
   # A second Tab only lists the words. But readline may insert a lone one even then.
   if [[ $COMP_TYPE == 63 ]] && ((${#offers[@]} > 1)); then
     _helpgen_list__TOOL
   else
-    _helpgen_insertions__TOOL "${written%"$2"}"
+    _helpgen_insertions__TOOL "${last[written]%"$2"}"
   fi
   echo "$ending"
 }
