@@ -1,35 +1,55 @@
 # ---- Finding the words to offer
 
-# Offers the words for the value $1 that begin with $2, each after `lead`. They may only look like
-# options if $3 is given.
+# Finds the words that fit and begin with what's typed, each as the whole word that it would become.
+# Reads: last, fit
+# Sets: offers, and offered, whose keys are
+#   lead         what they begin with that isn't worth listing, such as --out=docs/
+#   are_paths    whether they're files or folders
+#   are_in_home  whether they begin with a ~/ that the shell is meant to replace
+#   has_folder   whether any is a folder
 _helpgen_offer__TOOL() {
-  local choice
-  case $1 in
-    choice*)
-      for choice in ${1#choice}; do
-        [[ $choice == "$2"* && ($3 || $choice != -?*) ]] && offers+=("$lead$choice")
-      done ;;
-    file | folder) _helpgen_offer_paths__TOOL "$@" ;;
+  local typed=${last[text]:${#fit[lead]}}
+  case ${fit[value]} in
+    choice*) _helpgen_offer_choices__TOOL "$typed" ;;
+    file | folder) _helpgen_offer_paths__TOOL "$typed" ;;
   esac
 }
 
-# Does that for a file or a folder. Sets `home` to what the shell will make of a leading ~/, if any.
+# Offers the choices that begin with $1.
+# Reads: fit
+# Sets: offers, offered
+_helpgen_offer_choices__TOOL() {
+  local lead=${fit[lead]} may_be_dashed=${fit[may_be_dashed]} choice
+  for choice in ${fit[value]#choice}; do
+    [[ $choice == "$1"* && ($may_be_dashed || $choice != -?*) ]] && offers+=("$lead$choice")
+  done
+  offered[lead]=$lead
+}
+
+# Offers the files or the folders that begin with $1.
+# Reads: last, fit
+# Sets: offers, offered
 _helpgen_offer_paths__TOOL() {
-  local name=${2##*/} folder place paths path
-  folder=${2:0:${#2}-${#name}} place=$folder
-  [[ ${last[written]} == '~/'* ]] && home=~/ place=$home${folder:2}
+  local name=${1##*/} folder place paths path
+  folder=${1:0:${#1}-${#name}} place=$folder
+  [[ ${last[written]} == '~/'* ]] && place=~/${folder:2} offered[are_in_home]=yes
   _helpgen_glob__TOOL "$place$name"
 
-  lead+=$folder are_paths=yes
+  local kind=${fit[value]} lead=${fit[lead]}$folder may_be_dashed=${fit[may_be_dashed]} has_folder=
   for path in "${paths[@]}"; do
     name=${path##*/}
     if [[ -d $path ]]; then
-      name+=/ ending=unfinished
-    elif [[ $1 == folder ]]; then
+      name+=/ has_folder=yes
+    elif [[ $kind == folder ]]; then
       continue
     fi
-    if [[ ! $3 && $folder$name == -* ]]; then offers+=("./$lead$name"); else offers+=("$lead$name"); fi
+    if [[ $may_be_dashed || $folder$name != -* ]]; then
+      offers+=("$lead$name")
+    else
+      offers+=("./$lead$name")
+    fi
   done
+  offered[lead]=$lead offered[are_paths]=yes offered[has_folder]=$has_folder
 }
 
 # Sets `paths` to those that begin with $1. Only in its last part can case be ignored.

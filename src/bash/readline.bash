@@ -2,7 +2,7 @@
 
 # Prints the offers for the user to read.
 _helpgen_list__TOOL() {
-  local names=("${offers[@]#"$lead"}")
+  local names=("${offers[@]#"${offered[lead]}"}")
   printf '%s\n' "${names[@]//$'\n'/?}"
 }
 
@@ -13,15 +13,15 @@ _helpgen_insertions__TOOL() {
   _helpgen_split__TOOL "$1" words kept || return
   local quote=${kept[quote]}
   [[ ! ${kept[is_expanded]} && $1 != '#'* && $quote != \$\' ]] || return
-  [[ ! $home ]] && _helpgen_expands__TOOL "${kept[mask]}" && return
+  [[ ! ${offered[are_in_home]} ]] && _helpgen_expands__TOOL "${kept[mask]}" && return
   for offer in "${offers[@]}"; do
     [[ $offer == "${kept[text]}"* ]] && ends+=("${offer:${#kept[text]}}")
   done
   _helpgen_escape__TOOL "$quote"
-  [[ $home && ! $1 ]] && ends=("${ends[@]/#'\~/'/'~/'}")
+  [[ ${offered[are_in_home]} && ! $1 ]] && ends=("${ends[@]/#'\~/'/'~/'}")
 
   # After text such as ~: bash is still reading a user's name, and gives up on it at a quote.
-  [[ ! $home ]] && _helpgen_expands__TOOL "${kept[mask]}/" && ends=("${ends[@]/#/'""'}")
+  [[ ! ${offered[are_in_home]} ]] && _helpgen_expands__TOOL "${kept[mask]}/" && ends=("${ends[@]/#/'""'}")
 
   # At a Tab, readline inserts what all the replies begin with. An empty one makes it insert nothing.
   _helpgen_share__TOOL
@@ -63,7 +63,7 @@ _helpgen_share__TOOL() {
 _helpgen_misleads__TOOL() {
   local start
   ((${#offers[@]} > 1)) || return
-  if [[ $are_paths ]]; then
+  if [[ ${offered[are_paths]} ]]; then
     # Some may be spelled otherwise in the part of the word that stays, or be folders like a/ and A/.
     ((${#ends[@]} < ${#offers[@]})) || [[ $common == */ && $common == "${ends[0]}" ]] && return
 

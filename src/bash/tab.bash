@@ -13,8 +13,8 @@ _helpgen_complete_TOOL() {
 
 _helpgen_replies__TOOL() {
   local locale=${LC_ALL-} # Text is read as bytes, but it takes the user's locale to ignore its case.
-  local IFS=' ' LC_ALL=C words=() offers=() lead= home= are_paths= ignores_case= ending=finished
-  local -A last=()
+  local IFS=' ' LC_ALL=C words=() offers=() ignores_case=
+  local -A last=() fit=() offered=()
   unset GLOBIGNORE
   set -f +eu
   shopt -s dotglob nullglob
@@ -25,10 +25,11 @@ _helpgen_replies__TOOL() {
   _helpgen_split__TOOL "$1" words last || return
   ((${#words[@]} > 0)) && [[ ${last[written]} == *"$2" ]] || return
   if [[ ${last[is_target]} ]]; then
-    _helpgen_offer__TOOL file "${last[text]}" dashed
+    fit[value]=file fit[may_be_dashed]=yes
   else
     _helpgen_suggest__TOOL "${last[text]}" "${words[@]:1}"
   fi
+  _helpgen_offer__TOOL
 
   # A second Tab only lists the words. But readline may insert a lone one even then.
   if [[ $COMP_TYPE == 63 ]] && ((${#offers[@]} > 1)); then
@@ -36,5 +37,5 @@ _helpgen_replies__TOOL() {
   else
     _helpgen_insertions__TOOL "${last[written]%"$2"}"
   fi
-  echo "$ending"
+  if [[ ${offered[has_folder]} ]]; then echo unfinished; else echo finished; fi
 }
