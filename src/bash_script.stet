@@ -10,8 +10,10 @@ const tab: Str = embed "bash/tab.bash"
 const line: Str = embed "bash/line.bash"
 const suggest: Str = embed "bash/suggest.bash"
 const offers: Str = embed "bash/offers.bash"
+const quoting: Str = embed "bash/quoting.bash"
 const readline: Str = embed "bash/readline.bash"
-const functions: Text = [tab, line, suggest, offers, readline].join("\n")
+const casing: Str = embed "bash/casing.bash"
+const functions: Text = [tab, line, suggest, offers, quoting, readline, casing].join("\n")
 
 pub fn script_for(tool: Command) -> Text {
   // Each tool has its own functions, and no two tools have the same id. An id never has two

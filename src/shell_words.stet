@@ -32,7 +32,7 @@ pub fn split(line: Int, text: Str) -> List<Word> {
 }
 
 // A shell replaces a ~ that begins a word. Bash also does in a word such as PATH=~/bin:~/lib, even
-// at the second ~ of A=~b=~. bash/readline.bash has the same rule.
+// at the second ~ of A=~b=~. bash/quoting.bash has the same rule.
 fn names_home(bare: [u8]) -> Bool {
   if bare.cut('=') is (name, some(assigned)) and is_variable(name.strip_suffix("+") else name) {
     return assigned.split(':').any(part => names_in(part).any(user => could_be_user(user)))

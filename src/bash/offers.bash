@@ -1,7 +1,8 @@
 # ---- Finding the words to offer
 
 # Finds the words that fit and begin with what's typed, each as the whole word that it would become.
-# Reads: last, fit
+# Reads: last, fit, locale
+# Changes: settings
 # Sets: offers, and offered, whose keys are
 #   lead         what they begin with that isn't worth listing, such as --out=docs/
 #   are_paths    whether they're files or folders
@@ -27,13 +28,14 @@ _helpgen_offer_choices__TOOL() {
 }
 
 # Offers the files or the folders that begin with $1.
-# Reads: last, fit
+# Reads: last, fit, locale
+# Changes: settings
 # Sets: offers, offered
 _helpgen_offer_paths__TOOL() {
   local name=${1##*/} folder place paths path
   folder=${1:0:${#1}-${#name}} place=$folder
   [[ ${last[written]} == '~/'* ]] && place=~/${folder:2} offered[are_in_home]=yes
-  _helpgen_glob__TOOL "$place$name"
+  _helpgen_with_casing__TOOL _helpgen_glob__TOOL "$place$name"
 
   local kind=${fit[value]} lead=${fit[lead]}$folder may_be_dashed=${fit[may_be_dashed]} has_folder=
   for path in "${paths[@]}"; do
@@ -52,9 +54,9 @@ _helpgen_offer_paths__TOOL() {
   offered[lead]=$lead offered[are_paths]=yes offered[has_folder]=$has_folder
 }
 
-# Sets `paths` to those that begin with $1. Only in its last part can case be ignored.
+# Finds the paths that begin with $1. Only in its last part can case be ignored.
+# Sets: paths
 _helpgen_glob__TOOL() {
-  [[ $ignores_case ]] && local LC_ALL=$locale && shopt -s nocaseglob
   set +f
   paths=("$1"*)
   set -f

@@ -1,6 +1,10 @@
 #
 # Text from the line or the description is only compared and printed. It must never reach eval,
 # compgen, arithmetic or a subscript, since each of those can run what it's given.
+#
+# A subshell for each answer would be too slow, so a function answers in its caller's variables. Its
+# comment lists all that it reads, changes or sets that way, including through the functions that it
+# calls. A record is an associative array, and a flag is either yes or empty.
 
 # Readline will replace $2, which is only the end of the word if that has a =, a : or an open quote.
 _helpgen_complete_TOOL() {
@@ -11,17 +15,17 @@ _helpgen_complete_TOOL() {
   unset 'COMPREPLY[-1]'
 }
 
+# Prints the replies for the line $1, of which readline will replace the end, $2.
 _helpgen_replies__TOOL() {
-  local locale=${LC_ALL-} # Text is read as bytes, but it takes the user's locale to ignore its case.
-  local IFS=' ' LC_ALL=C words=() offers=() ignores_case=
-  local -A last=() fit=() offered=()
   unset GLOBIGNORE
   set -f +eu
   shopt -s dotglob nullglob
-  shopt -u failglob nocaseglob nocasematch
+  shopt -u failglob localvar_inherit nocaseglob nocasematch
   ((BASH_VERSINFO[0] * 100 + BASH_VERSINFO[1] < 502)) || shopt -u globskipdots
-  [[ $(builtin bind -v 2> /dev/null) == *'completion-ignore-case on'* ]] && ignores_case=yes
 
+  local locale=${LC_ALL-} # That's the user's. Ours reads text as bytes.
+  local IFS=' ' LC_ALL=C settings= words=() offers=()
+  local -A last=() fit=() offered=()
   _helpgen_split__TOOL "$1" words last || return
   ((${#words[@]} > 0)) && [[ ${last[written]} == *"$2" ]] || return
   if [[ ${last[is_target]} ]]; then
@@ -30,12 +34,6 @@ _helpgen_replies__TOOL() {
     _helpgen_suggest__TOOL "${last[text]}" "${words[@]:1}"
   fi
   _helpgen_offer__TOOL
-
-  # A second Tab only lists the words. But readline may insert a lone one even then.
-  if [[ $COMP_TYPE == 63 ]] && ((${#offers[@]} > 1)); then
-    _helpgen_list__TOOL
-  else
-    _helpgen_insertions__TOOL "${last[written]%"$2"}"
-  fi
+  _helpgen_answer__TOOL "$COMP_TYPE" "${last[written]%"$2"}"
   if [[ ${offered[has_folder]} ]]; then echo unfinished; else echo finished; fi
 }
