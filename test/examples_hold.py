@@ -7,7 +7,7 @@ import shutil
 import subprocess
 
 from model import CHOICES, VALUES
-from program import for_each_tool, tried, validate
+from program import for_each_tool, is_valid, tried
 
 SHELLS = [shell for shell in ["sh", "bash"] if shutil.which(shell)]
 
@@ -37,18 +37,17 @@ def damaged(words, command, rng):
 
 def is_accepted(tool, command, text, rng):
     command.examples = [("", text)]
-    code = validate(tool, rng)
+    description = tool.text(rng)
     command.examples = []
-    assert code in (0, 1)
-    return code == 0
+    return is_valid(description)
 
 
 def check_quoted(tool, command, words, rng):
     """An example that's properly quoted is accepted exactly when it's valid."""
     text = " ".join(rng.choice(QUOTINGS)(word) for word in words)
-    is_valid = command.accepts(words)
-    assert is_accepted(tool, command, text, rng) == is_valid
-    tried["valid examples" if is_valid else "invalid examples"] += 1
+    expected = command.accepts(words)
+    assert is_accepted(tool, command, text, rng) == expected
+    tried["valid examples" if expected else "invalid examples"] += 1
     check_renamed(tool, command, words, rng)
 
 
@@ -58,9 +57,9 @@ def check_renamed(tool, command, words, rng):
     parts = [word.partition("=") for word in words]
     renamed = [main.get(name, name) + equals + value for name, equals, value in parts]
     if renamed != words:
-        is_valid = is_accepted(tool, command, shlex.join(renamed), rng)
-        assert is_accepted(tool, command, shlex.join(words), rng) == is_valid
-        tried[f"{'valid' if is_valid else 'invalid'} examples with an old name"] += 1
+        expected = is_accepted(tool, command, shlex.join(renamed), rng)
+        assert is_accepted(tool, command, shlex.join(words), rng) == expected
+        tried[f"{'valid' if expected else 'invalid'} examples with an old name"] += 1
 
 
 def check_unquoted(tool, command, words, rng):

@@ -168,6 +168,9 @@ class Command:
         holder, limit = rng.choice(limits)
         holder.remove(limit)
 
+    def text(self, rng):
+        return "\n".join(self.lines(rng))
+
     def lines(self, rng):
         """Writes the description, with the different kinds of entry mixed in any order."""
         kinds = [

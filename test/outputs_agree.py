@@ -14,7 +14,7 @@ import shutil
 import subprocess
 
 from model import draw_text
-from program import for_each_tool, output, tried, validate
+from program import for_each_tool, is_valid, output, tried
 
 
 def readings(tokens):
@@ -183,7 +183,7 @@ def check(tool, rng):
             caption = draw_text(rng).replace(":", "")
             command.examples.append((caption, shlex.join(command.valid_example(rng))))
 
-    assert validate(tool, rng) == 0
+    assert is_valid(tool.text(rng))
     shutil.rmtree("site", ignore_errors=True)
     output("pages", "tool", "--out", "site")
     pages = dict(read_page(name) for name in os.listdir("site"))

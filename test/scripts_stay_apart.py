@@ -7,7 +7,7 @@ import itertools
 import re
 import subprocess
 
-from program import output
+from program import save_script
 
 LIST = "compgen -A function; compgen -v -P '$'; alias; complete -p; shopt -p; set +o; trap"
 
@@ -17,10 +17,7 @@ def definitions(commands):
 
 
 def defined_by(tool):
-    with open("tool", "w") as file:
-        file.write(f"command {tool}")
-    with open("script", "w") as file:
-        file.write(output("bash", "tool"))
+    save_script(f"command {tool}")
     return definitions("source ./script") - BEFORE
 
 

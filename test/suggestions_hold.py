@@ -1,12 +1,12 @@
 #!/usr/bin/env python3
 """Judges what the built program suggests, by finishing each line and reading it with getopt."""
 from model import OLD_NAMES
-from program import for_each_tool, output, tried, validate
+from program import for_each_tool, is_valid, output, tried
 from suggestion_model import draw_words, rows_that_fit
 
 
 def check(tool, rng):
-    assert validate(tool, rng) == 0
+    assert is_valid(tool.text(rng))
     for _ in range(40):
         words = draw_words(tool, rng)
         rows = rows_that_fit(tool, words)

@@ -4,17 +4,11 @@ import os
 import re
 import shlex
 
-from program import for_each_tool, output, run, tried
+from program import for_each_tool, is_valid, output, tried
 from suggestion_model import draw_words
 from terminal import Bash
 
 PATHS = {"placeholder": [], "file": ["x-file", "x-folder/"], "folder": ["x-folder/"]}
-
-
-def load(tool_name):
-    with open("script", "w") as file:
-        file.write(output("bash", "tool"))
-    bash.load("../script", tool_name)
 
 
 def escaped(word):
@@ -53,24 +47,16 @@ def check_tangle(rng):
     lines = ["command tangle"] + [f" option {o}{' hidden' * (rng.random() < 0.1)}" for o in names]
     for kind, size in [("one-of", 3)] * 4 + [("exclusive", 2)] * 8:
         lines.append(" ".join(["", kind, *rng.sample(names, size)]))
-        if not is_saved_and_valid(lines):
+        if not is_valid("\n".join(lines)):
             lines.pop()
-    assert is_saved_and_valid(lines)
-    load("tangle")
+    bash.load("\n".join(lines))
     words = [rng.choice(names)]
     while offers := compare("tangle", words + ["-"], rng):
         words.append(rng.choice(offers))
 
 
-def is_saved_and_valid(lines):
-    with open("tool", "w") as file:
-        file.write("\n".join(lines))
-    return run("validate", "tool").returncode == 0
-
-
 def check(tool, rng):
-    assert is_saved_and_valid(tool.lines(rng))
-    load(tool.name)
+    bash.load(tool.text(rng))
     bash.enter(f"bind 'set completion-ignore-case {rng.choice(['on', 'off'])}'")
     for _ in range(15):
         compare(tool.name, draw_words(tool, rng), rng)

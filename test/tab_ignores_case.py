@@ -6,7 +6,7 @@ import re
 import shlex
 import shutil
 
-from program import output, tried
+from program import check_enough_tried, tried
 from terminal import Bash
 
 # Each is the ways to spell one letter. The third k, a Kelvin sign, has more bytes than the others.
@@ -66,17 +66,15 @@ def check(bash, names, fold, rng):
 
 
 rng = random.Random(0)
-with open("tool", "w") as file:
-    file.write("command t\n option --in F file\n option --out D folder\n argument F file")
-with open("script", "w") as file:
-    file.write(output("bash", "tool"))
 os.makedirs("home/in")
 with Bash("home") as bash:
-    bash.load("../script", "t")
+    bash.load("command t\n option --in F file\n option --out D folder\n argument F file")
     for _ in range(300):
         names = fill_folder(rng)
         for setting, fold in [("on", str.lower), ("off", str)]:
             bash.enter(f"bind 'set completion-ignore-case {setting}'")
             for _ in range(3):
                 check(bash, names, fold, rng)
-assert len(tried) == 4 and min(tried.values()) >= 50, f"too little was tested: {tried}"
+check_enough_tried(
+    "several matches", "one match, as typed", "one match, respelled", "nothing to insert"
+)

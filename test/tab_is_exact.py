@@ -8,7 +8,7 @@ import random
 import re
 import shlex
 
-from program import output, tried
+from program import check_enough_tried, tried
 from terminal import Bash
 
 STARTS = ["", "", "~", "~", "~/", "k=", "k=~", "k+=", "k=:~", "1="]
@@ -58,17 +58,13 @@ def check(bash, option, choice, keys, quote):
 
 rng = random.Random(0)
 choices = {f"--to{at}": draw_choice(rng) for at in range(250)}
-with open("tool", "w") as file:
-    file.write("command t" + "".join(f"\n option {o} V={choice}" for o, choice in choices.items()))
-with open("script", "w") as file:
-    file.write(output("bash", "tool"))
 os.mkdir("home")
 with Bash("home") as bash:
-    bash.load("../script", "t")
+    bash.load("command t" + "".join(f"\n option {o} V={choice}" for o, choice in choices.items()))
     bash.enter("probe() { COMPREPLY=(HERE); }; complete -F probe probe")
     for option, choice in choices.items():
         for size in range(len(choice) + 1):
             keys, quote = draw_typing(choice[:size], rng)
             if not re.search(r"""\$[{\['"]""", keys):  # Those begin something other than plain text.
                 check(bash, option, choice, keys, quote)
-assert min(tried["left alone"], tried["completed"]) >= 50, f"too little was tested: {tried}"
+check_enough_tried("left alone", "completed")

@@ -12,17 +12,13 @@ PAIRS = [f"one-of {a} {b}" for a, b in zip(OPTIONS[::2], OPTIONS[1::2])]
 CHAIN = [f"one-of {a} {b}" for a, b in zip(OPTIONS, OPTIONS[1:])]
 
 
-def load(bash, rules, is_nested):
+def description(rules, is_nested):
     lines = ["command big"]
     for at, name in enumerate(COMMANDS):
         indent = " " * (at + 1 if is_nested else 1)
         entries = [f"option {option} V=a|b: Sets something." for option in OPTIONS] + rules
         lines += [f"{indent}command {name}"] + [f"{indent} {entry}" for entry in entries]
-    with open("tool", "w") as file:
-        file.write("\n".join(lines))
-    with open("script", "w") as file:
-        file.write(output("bash", "tool"))
-    bash.load("../script", "big")
+    return "\n".join(lines)
 
 
 def seconds_for(bash, line):
@@ -34,7 +30,7 @@ def seconds_for(bash, line):
 os.mkdir("home")
 with Bash("home") as bash:
     for rules, is_nested in [([], False), ([], True), (PAIRS, False), (CHAIN, False)]:
-        load(bash, rules, is_nested)
+        bash.load(description(rules, is_nested))
         path = COMMANDS if is_nested else COMMANDS[-1:]
         for given in [[], OPTIONS[24:25], OPTIONS[:46:2]]:
             words = path + [f"{option}=a" for option in given] + ["--"]

@@ -3,7 +3,6 @@
 import os
 import string
 
-from program import output
 from terminal import Bash
 
 LEFT = "\x02"
@@ -33,12 +32,8 @@ FILES += [f"odd/in{at}/{name}/z" for at, name in enumerate(ODD_NAMES)]
 
 
 def load(bash, description):
-    with open("tool", "w") as file:
-        file.write(description)
-    with open("script", "w") as file:
-        file.write(output("bash", "tool"))
-    os.remove("tool")
-    bash.load("../script", description.split()[1])
+    bash.load(description)
+    os.remove("tool")  # The script has to work without it.
 
 
 def expect(bash, keys, *words):

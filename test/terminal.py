@@ -1,9 +1,13 @@
 """A real interactive bash on a terminal, which has no programs on its PATH."""
 import os
 import pty
+import re
 import select
+import shlex
 import shutil
 import signal
+
+from program import save_script
 
 
 class Bash:
@@ -44,8 +48,11 @@ class Bash:
         assert "bash:" not in shown, shown
         return shown
 
-    def load(self, script, tool):
-        """Loads a script, and defines its tool as a function that shows its arguments."""
+    def load(self, description):
+        """Loads the description's script, and defines its tool as a function that shows its words."""
+        save_script(description)
+        tool = re.search(r"^ *(?:command|group) +([\w.-]+)", description, re.M)[1]
+        script = shlex.quote(os.path.abspath("script"))
         self.enter(f"source {script}; {tool}() {{ printf '\\1%s\\2' \"$@\" > /dev/tty; }}")
 
     def received(self, keys):

@@ -9,7 +9,7 @@ import re
 import shlex
 import subprocess
 
-from program import run, tried
+from program import check_enough_tried, complaint_about, tried
 
 STARTS = ["", "", "~", "~", "k=", "k=~", "_1+=", "k++=", "1=", "k-=", "é=", "'k'=", "k\\=", "="]
 PIECES = [*"~~~//::==", *"k1é+-.@_,%^#]}", "=~", ":~", "root"]
@@ -35,12 +35,12 @@ words = sorted({word for _ in range(5000) if "~" in (word := draw_word(rng))})
 # A comment is no word, and a value that begins with a dash has to be attached.
 words = [word for word in words if word[0] != "#" and shlex.split(word)[0][0] != "-"]
 for word, *verdicts in zip(words, are_left_alone("bash", words), are_left_alone("sh", words)):
-    with open("tool", "w") as file:
-        file.write(f"command t\n option -o V={shlex.split(word)[0]}|x\n example: t -o {word}")
-    result = run("validate", "tool")
+    choice = shlex.split(word)[0]
+    complaint = complaint_about(f"command t\n option -o V={choice}|x\n example: t -o {word}")
     if all(verdicts):
-        assert result.returncode == 0, (word, result.stderr)
+        assert complaint is None, (word, complaint)
+        tried["left alone"] += 1
     else:
-        assert result.returncode == 1 and "quote the word" in result.stderr, (word, result.stderr)
-    tried[all(verdicts)] += 1
-assert min(tried[True], tried[False]) >= 50, f"too little was tested: {tried}"
+        assert complaint and "quote the word" in complaint, (word, complaint)
+        tried["replaced"] += 1
+check_enough_tried("left alone", "replaced")
