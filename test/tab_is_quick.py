@@ -4,7 +4,7 @@ import os
 import time
 
 from program import output
-from terminal import Bash
+from terminal import CLEAR_LINE, Bash
 
 OPTIONS = [f"--option{at}" for at in range(50)]
 COMMANDS = [f"c{at}" for at in range(300)]
@@ -23,7 +23,7 @@ def description(rules, is_nested):
 
 def seconds_for(bash, line):
     start = time.monotonic()
-    bash.enter(line + "\t\x15")
+    bash.enter(line + "\t" + CLEAR_LINE)
     return time.monotonic() - start
 
 

@@ -3,9 +3,8 @@
 import os
 import string
 
-from terminal import Bash
+from terminal import BACKSPACE, CLEAR_LINE, LEFT, LIST_WORDS, Bash
 
-LEFT = "\x02"
 ODD = [mark for mark in string.punctuation if mark != "|"]
 ODD += ["é", "$HOME", "$(>ran)", "`>ran`", "a[$(>ran)]", "';>ran;'", "!!", "{a,b}", "\\\\", "''"]
 DESCRIPTION = """command t
@@ -81,7 +80,7 @@ def check_odd_choices(bash):
         expect(bash, f"t --pair {quote}\t{quote} x", "--pair", "a", "x")
 
     # After a Tab that found nothing, the key that lists words inserts one if it's the only one.
-    expect(bash, "t --pair z\t\ba\\$\x1b?", "--pair", "a$x")
+    expect(bash, f"t --pair z\t{BACKSPACE}a\\${LIST_WORDS}", "--pair", "a$x")
 
 
 def make_files():
@@ -93,20 +92,20 @@ def make_files():
 
 
 def check_files(bash):
-    expect(bash, "t --in no	--out do	x", "--in", "notes.txt", "--out", "docs/x")
-    expect(bash, "t --in=my		x", "--in=my docs/a b", "x")
-    expect(bash, "t --in 'my		x", "--in", "my docs/a b", "x")
-    expect(bash, "t --in=a:	x", "--in=a:b=c", "x")
-    expect(bash, "t --out li	 --in br	x", "--out", "link/", "--in", "broken", "x")
-    expect(bash, "t --out docs/..	my	", "--out", "docs/../my docs/")
-    expect(bash, "t --in ~/my		", "--in", os.path.abspath("home/my docs/a b"))
-    expect(bash, "t --in ~/a:	", "--in", os.path.abspath("home/a:b=c"))
-    expect(bash, "t --in '~/	", "--in", "~/tilde")
-    expect(bash, "t --in=~/	", "--in=~/tilde")
-    expect(bash, "t --in -	", "--in", "./-x")
-    expect(bash, "t --in=-	", "--in=-x")
-    expect(bash, "t --out no	 --to no	", "--out", "no", "--to", "no")
-    expect(bash, "t --nope --in no	", "--nope", "--in", "no")
+    expect(bash, "t --in no\t--out do\tx", "--in", "notes.txt", "--out", "docs/x")
+    expect(bash, "t --in=my\t\tx", "--in=my docs/a b", "x")
+    expect(bash, "t --in 'my\t\tx", "--in", "my docs/a b", "x")
+    expect(bash, "t --in=a:\tx", "--in=a:b=c", "x")
+    expect(bash, "t --out li\t --in br\tx", "--out", "link/", "--in", "broken", "x")
+    expect(bash, "t --out docs/..\tmy\t", "--out", "docs/../my docs/")
+    expect(bash, "t --in ~/my\t\t", "--in", os.path.abspath("home/my docs/a b"))
+    expect(bash, "t --in ~/a:\t", "--in", os.path.abspath("home/a:b=c"))
+    expect(bash, "t --in '~/\t", "--in", "~/tilde")
+    expect(bash, "t --in=~/\t", "--in=~/tilde")
+    expect(bash, "t --in -\t", "--in", "./-x")
+    expect(bash, "t --in=-\t", "--in=-x")
+    expect(bash, "t --out no\t --to no\t", "--out", "no", "--to", "no")
+    expect(bash, "t --nope --in no\t", "--nope", "--in", "no")
     assert bash.listed("t --in docs/") == [".dot", "new/", "old/", "one"]
     assert bash.listed("t --out=docs/") == ["new/", "old/"]
     expect(bash, "t --in N\t --out '*\t'", "--in", "N", "--out", "*")
@@ -116,8 +115,8 @@ def check_files(bash):
 def check_odd_files(bash):
     for quote in ["", "'", '"']:
         for at, name in enumerate(ODD_NAMES):
-            expect(bash, f"t --in {quote}odd/{at}/	x", "--in", f"odd/{at}/{name}", "x")
-            expect(bash, f"t --in={quote}odd/in{at}/		x", f"--in=odd/in{at}/{name}/z", "x")
+            expect(bash, f"t --in {quote}odd/{at}/\tx", "--in", f"odd/{at}/{name}", "x")
+            expect(bash, f"t --in={quote}odd/in{at}/\t\tx", f"--in=odd/in{at}/{name}/z", "x")
 
 
 def check_ignored_case(bash):
@@ -168,7 +167,7 @@ def check_nothing_runs(bash):
     for trap in ["$(>ran)", "`>ran`", "a[$(>ran)]", "${x[$(>ran)]}", "<(>ran)", "$(>ran)/"]:
         for start in ["", "-", "--", "--to ", "--size ", "--size=", "--in ", "--in ~/", "--out=", ">"]:
             for word in [trap, f"'{trap}'", f'"{trap}"']:
-                bash.enter(f"t {start}{word}\t --si\t\x15")
+                bash.enter(f"t {start}{word}\t --si\t{CLEAR_LINE}")
 
 
 def check_hidden_choice(bash):

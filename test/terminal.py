@@ -9,6 +9,13 @@ import signal
 
 from program import save_script
 
+# Tests type Tab as \t, and other keys by these names.
+BACKSPACE = "\b"
+LEFT = "\x02"  # Ctrl-B
+CLEAR_LINE = "\x15"  # Ctrl-U
+LIST_WORDS = "\x1b?"  # Alt-?, which does what a second Tab does
+SHOW_LINE = "\x14"  # Ctrl-T, which is bound below
+
 
 class Bash:
     def __init__(self, home):
@@ -61,9 +68,9 @@ class Bash:
 
     def line_after(self, keys):
         """Returns the line that these keys leave, without running it."""
-        return self.received(keys + "\x14\x15")[0]
+        return self.received(keys + SHOW_LINE + CLEAR_LINE)[0]
 
-    def listed(self, keys, by="\x1b?"):
+    def listed(self, keys, by=LIST_WORDS):
         """Returns the words that a second Tab would list after these keys, if there are any."""
-        shown = self.enter(keys + by + "\x15").split("<ready")[0]
+        shown = self.enter(keys + by + CLEAR_LINE).split("<ready")[0]
         return shown.partition("\n")[2].split()
