@@ -2,12 +2,11 @@
 import ./command { Option }
 
 pub spec fn matches(option: Option, typed: Str) -> Bool {
-  begins_main_name(option, typed)
-    or any old_name in option.old_names { old_name.starts_with(typed) }
+  any name in option.long_names { name.starts_with(typed) }
 }
 
 spec fn begins_main_name(option: Option, typed: Str) -> Bool {
-  option.long is some(long) and long.starts_with(typed)
+  option.long_names.first() is some(main) and main.starts_with(typed)
 }
 
 pub spec fn matches_only(options: [Option], at: Int, typed: Str) -> Bool {
@@ -27,7 +26,7 @@ pub fn shortest(options: [Option], at: Size) -> Text? {
   require at < options.size
   claim if result is some(typed) { abbreviates(options, at, typed) }
 
-  long = try options[at].long
+  long = try options[at].main_name()
   var size = "--x".size
   for next, option in options {
     if next != at { size = max(size, size_apart(long, option)) }
@@ -39,15 +38,14 @@ pub fn shortest(options: [Option], at: Size) -> Text? {
 
 // Whether this much of the name is more than it shares with any of the other option's long names.
 spec fn sets_apart(name: Str, size: Int, other: Option) -> Bool {
-  (other.long is not some(rival) or shared_size(name, rival) < size)
-    and every old_name in other.old_names { shared_size(name, old_name) < size }
+  every rival in other.long_names { shared_size(name, rival) < size }
 }
 
 fn size_apart(name: Str, other: Option) -> Int {
   claim sets_apart(name, result, other)
 
-  var shared = if other.long is some(rival) { shared_size(name, rival) } else { 0 }
-  for old_name in other.old_names { shared = max(shared, shared_size(name, old_name)) }
+  var shared = 0
+  for rival in other.long_names { shared = max(shared, shared_size(name, rival)) }
   shared + 1
 }
 

@@ -41,9 +41,8 @@ fn add_cases(edit script: Text, command: Command) {
   names = command.path[1..].map(name => "{name} ")
   script.add("  {quoted(names.join(""))}*)\n    depth={names.size}\n")
   add_array(edit script, "subcommands", command.subcommands.map(sub => Text(sub.name())))
-  add_array(edit script, "letters", options.map(option => option.short else ""))
-  add_array(edit script, "longs", options.map(option => option.long else ""))
-  add_array(edit script, "old_names", options.map(option => option.old_names.join(" ")))
+  add_array(edit script, "names", options.map(option => option.name()))
+  add_array(edit script, "all_names", options.map(option => option.all_names().join(" ")))
   add_array(edit script, "values", options.map(option => option.value.map(spelled) else ""))
   add_array(edit script, "traits", options.map(traits_of))
   add_array(edit script, "rivals", rivals.map(set => joined(set.list(), " ")))

@@ -17,10 +17,10 @@ pub data Command {
 
 pub data Option {
   line: Int,
-  owner: Text,            // The title of the command that declares it.
-  short: Text?,           // All names include their dashes.
-  long: Text?,            // Its main name.
-  old_names: List<Text>,  // Its other long names, which are read but never offered.
+  owner: Text,   // The title of the command that declares it.
+  short: Text?,  // All names include their dashes.
+  // Its main name, and then its old ones, which are read but never offered.
+  long_names: List<Text>,
   value: Value?,
   summary: Text,
   is_required: Bool,
@@ -62,18 +62,23 @@ pub spec fn is_nested(parent: Command) -> Bool {
   }
 }
 
+pub spec fn names_of(option: Option) -> [Text] {
+  if option.short is some(short) { [short] + option.long_names } else { option.long_names }
+}
+
 pub spec fn is_named(option: Option, name: [u8]) -> Bool {
-  (option.short is some(short) and short.bytes == name)
-    or (option.long is some(long) and long.bytes == name)
-    or any old_name in option.old_names { old_name.bytes == name }
+  any own in names_of(option) { own.bytes == name }
+}
+
+// Whether this is the one name that tables, notes and messages should give the option.
+pub spec fn is_called(option: Option, name: Text) -> Bool {
+  (option.long_names.first() else option.short) == name
 }
 
 pub spec fn has_unique_names(options: [Option]) -> Bool {
   every at, option in options {
     every other in 0..at {
-      (option.short is not some(short) or not is_named(options[other], short.bytes))
-        and (option.long is not some(long) or not is_named(options[other], long.bytes))
-        and every old_name in option.old_names { not is_named(options[other], old_name.bytes) }
+      every name in names_of(option) { not is_named(options[other], name.bytes) }
     }
   }
 }
@@ -82,27 +87,30 @@ pub fn Command.title(self) -> Text { @path.join(" ") }
 
 pub fn Command.name(self) -> Str { @path[@path.size - 1] }
 
-pub fn Option.name(self) -> Text { @long else @short else panic("an option has a name") }
+pub fn Option.main_name(self) -> read Text? { @long_names.first() }
 
-// Returns the short name and then the main one, leaving out the one that it may lack.
-pub fn Option.names(self) -> List<Text> {
-  var names = List<Text>()
-  if @short is some(short) { names.push(short) }
-  if @long is some(long) { names.push(long) }
-  names
+pub fn Option.old_names(self) -> [Text] { @long_names[min(1, @long_names.size)..] }
+
+pub fn Option.all_names(self) -> List<Text> {
+  if @short is some(short) { [short] + @long_names } else { @long_names }
 }
 
-// Whether its main name or any old one passes the test.
-pub fn Option.any_long_name(self, passes: fn(Str) -> Bool) -> Bool {
-  (@long is some(long) and passes(long)) or @old_names.any(name => passes(name))
-}
+// What it's called everywhere but in a usage line.
+pub fn Option.name(self) -> Text { @main_name() else @short else panic("an option has a name") }
+
+pub fn Option.usage_name(self) -> Text { @short else @name() }
 
 pub fn Argument.label(self) -> Text {
   if @is_repeatable { "{@value.name}..." } else { @value.name }
 }
 
 pub fn Option.label(self) -> Text {
-  names = @names().join(", ")
+  names = if @short is some(short) and @main_name() is some(main) {
+    "{short}, {main}"
+  } else {
+    @name()
+  }
+
   if @value is some(value) { "{names} {value.name}" } else { names }
 }
 

@@ -11,8 +11,7 @@ pub fn parse_option(entry: Entry, owner: Str) -> Option {
     line: entry.line,
     owner,
     short: none,
-    long: none,
-    old_names: [],
+    long_names: [],
     value: none,
     summary: entry.body,
     is_required: false,
@@ -29,8 +28,7 @@ pub fn parse_option(entry: Entry, owner: Str) -> Option {
       "hidden" => option.is_hidden = true
       _ if is_mark(word) => {}  // A mark may come before its value, so it's read afterward.
       _ if is_short_name(word) and option.short is none => option.short = word
-      _ if is_long_name(word) and option.long is none => option.long = word
-      _ if is_long_name(word) => option.old_names.push(word)
+      _ if is_long_name(word) => option.long_names.push(word)
       _ if word[0] is 'A'..='Z' and option.value is none =>
         option.value = parse_value(entry.line, word)
       else => fail problem_at(
@@ -41,7 +39,7 @@ pub fn parse_option(entry: Entry, owner: Str) -> Option {
     }
   }
 
-  if option.names().is_empty() {
+  if option.short is none and option.long_names.is_empty() {
     fail problem_at(entry.line, "an option needs a -x or a --name")
   }
 

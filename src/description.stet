@@ -1,6 +1,7 @@
 // Turns a description into a tree of commands.
 import ./command {
   Argument, Command, Example, Option, are_owned_along, has_unique_names, is_named, is_nested,
+  names_of,
 }
 import ./declarations { is_name, parse_argument, parse_option }
 import ./inheritance {
@@ -208,9 +209,7 @@ spec fn are_positions(positions: Map<Text, Size>, options: [Option]) -> Bool {
 
 spec fn has_names_of(positions: Map<Text, Size>, options: [Option]) -> Bool {
   every option in options {
-    (option.short is not some(short) or positions.has(short))
-      and (option.long is not some(long) or positions.has(long))
-      and every old_name in option.old_names { positions.has(old_name) }
+    every name in names_of(option) { positions.has(name) }
   }
 }
 
@@ -222,7 +221,7 @@ fn positions_by_name(options: [Option]) -> Map<Text, Size> {
   for at, option in options {
     invariant has_unique_names(options[..at]) and has_names_of(positions, options[..at])
 
-    names = option.names() + option.old_names
+    names = option.all_names()
     for index, name in names {
       invariant has_names_of(positions, options[..at])
       invariant every done in names[..index] {

@@ -15,7 +15,7 @@ fn value_of(declaration: Str, word: Str) -> Value? {
 test "an option's names, value and traits come in any order" {
   [option] = parse("command t\n option required --via MODE=air|sea -m repeatable: How.").options
     else panic("expected one option")
-  expect option.names() == ["-m", "--via"]
+  expect option.all_names() == ["-m", "--via"]
   expect option.value == Value { name: "MODE", choices: ["air", "sea"] }
   expect option.is_required and option.is_repeatable and option.summary == "How."
   expect not option.is_hidden and not option.is_inherited
@@ -101,7 +101,8 @@ test "a name means one thing" {
 test "an option's first long name is its main one, and the others are its old names" {
   names = each("-q --quiet --silent --hush", "--quiet hidden --silent V -q --hush")
   option = parse("command t\n option {names}").options[0]
-  expect option.names() == ["-q", "--quiet"] and option.old_names == ["--silent", "--hush"]
+  expect option.short == "-q" and option.main_name() == "--quiet"
+  expect option.old_names() == ["--silent", "--hush"]
 }
 
 test "an old name is declared once, like any other" {

@@ -1,5 +1,5 @@
 // Hands inherited options, and the rules about them, down to subcommands.
-import ./command { Command, Option, has_unique_names, tree }
+import ./command { Command, Option, has_unique_names, names_of, tree }
 import ./rules { Rule, allows }
 
 // What a command gets from those above it. The rules refer to positions in this list of options.
@@ -80,9 +80,7 @@ spec fn gives(command: Command, given: [Size], option: Option) -> Bool {
 // Two inherited options that exclude each other are never allowed together, however far down.
 pub proof fn rivals_never_meet(top: Command, a: Option, b: Option, given: [Size]) {
   require inherits_throughout(top), excludes(top.rules, top.options, a, b)
-  require every option in [a, b] {
-    option.is_inherited and (option.short is not none or option.long is not none)
-  }
+  require every option in [a, b] { option.is_inherited and not names_of(option).is_empty() }
 
   claim every command in tree(top) {
     if allows(command.rules, given) { not (gives(command, given, a) and gives(command, given, b)) }

@@ -236,7 +236,7 @@ fn read_letters(options: [Option], letters: Str) -> List<Given> {
 }
 
 spec fn is_whole_name(option: Option, typed: Str) -> Bool {
-  option.long == typed or any old_name in option.old_names { old_name == typed }
+  any name in option.long_names { name == typed }
 }
 
 // A whole name, main or old, wins over the longer names that it begins.
@@ -256,7 +256,7 @@ pub fn find_long(options: [Option], typed: Str) -> Size {
     if typed != "--" and matches_only(options, at, typed) { succeeds and result == at }
   }
 
-  if options.find_where(option => option.any_long_name(name => name == typed)) is some(at) {
+  if options.find_where(option => option.long_names.any(name => name == typed)) is some(at) {
     return at
   }
 
@@ -266,7 +266,7 @@ pub fn find_long(options: [Option], typed: Str) -> Size {
       found.has(other) == (other < at and typed != "--" and matches(options[other], typed))
     }
 
-    if typed != "--" and option.any_long_name(name => name.starts_with(typed)) { found.push(at) }
+    if typed != "--" and option.long_names.any(name => name.starts_with(typed)) { found.push(at) }
   }
 
   match found {

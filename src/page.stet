@@ -1,7 +1,7 @@
 // All that's shown about a command. Every output is written from a Page, so they can't disagree.
 import bitset { BitSet }
 import ./abbreviation { abbreviates }
-import ./command { Argument, Command, Example, Option, tree }
+import ./command { Argument, Command, Example, Option, is_called, tree }
 import ./conflicts { Conflicts }
 import ./invocation { check_example, is_valid_example }
 import ./pattern { Pattern, count_range, is_safe, permits, shows }
@@ -41,7 +41,8 @@ pub fn Page.options_by_owner(self) -> List<List<Listing>> {
 // What's said after the option's summary, apart from the options that it excludes.
 pub fn Listing.notes(self) -> List<Text> {
   var notes = List<Text>()
-  if not @option.old_names.is_empty() { notes.push("also {@option.old_names.join(", ")}") }
+  old_names = @option.old_names()
+  if not old_names.is_empty() { notes.push("also {old_names.join(", ")}") }
   if @is_always_needed { notes.push("required") }
   if @option.is_repeatable { notes.push("repeatable") }
   if @option.value is some(value) { notes.append(value.notes()) }
@@ -153,9 +154,7 @@ spec fn lists_visible_options(command: Command, listed: [Listing]) -> Bool {
 
 spec fn names_only_visible(command: Command, names: [Text]) -> Bool {
   every name in names {
-    any option in command.options {
-      not option.is_hidden and (option.long else option.short) == name
-    }
+    any option in command.options { not option.is_hidden and is_called(option, name) }
   }
 }
 

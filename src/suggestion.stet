@@ -1,5 +1,5 @@
 // Picks the rows of the completion table that fit a line that's being typed.
-import ./command { Command, Option }
+import ./command { Command, Option, is_called }
 import ./completion { Row, argument_rows, option_row, option_value_rows, subcommand_rows }
 import ./dead_ends { Line, can_finish, finishes, has_finish }
 import ./invocation { Progress, argument_at, find_long, looks_like_option, read_unfinished }
@@ -37,7 +37,7 @@ fn rows_at(command: Command, page: Page, progress: Progress, typed: Str) -> List
   claim every row in result {
     if row.kind is :option {
       any listing in page.options {
-        row.word == (listing.option.long else listing.option.short)
+        is_called(listing.option, row.word)
           and listing.at < command.options.size
           and (command.options[listing.at].is_repeatable or not progress.options.has(listing.at))
           and is_no_dead_end(command, page, progress.options + [listing.at])

@@ -58,7 +58,7 @@ fn enclose(opening: Str, take inner: Pieces, closing: Str) -> Pieces {
 }
 
 fn brief(option: Option) -> Text {
-  name = option.names()[0]
+  name = option.usage_name()
   if option.value is some(value) { "{name} {value.name}" } else { name }
 }
 

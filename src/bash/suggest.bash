@@ -10,8 +10,8 @@ _helpgen_suggest__TOOL() {
   shift
 
   # The facts about the command, which never change once they're loaded. An option is a position in
-  # the arrays from `letters` to `rivals`. A value or an argument is its kind, and then any choices.
-  local depth subcommands letters longs old_names values traits rivals demands arguments last_repeats
+  # the arrays from `names` to `rivals`. A value or an argument is its kind, and then any choices.
+  local depth subcommands names all_names values traits rivals demands arguments last_repeats
   _helpgen_load__TOOL "${*// /?} "
   shift "$depth"
 
@@ -50,8 +50,8 @@ _helpgen_suggest__TOOL() {
 _helpgen_options__TOOL() {
   local at name
   value=choice
-  for at in "${!longs[@]}"; do
-    name=${longs[at]:-${letters[at]}}
+  for at in "${!names[@]}"; do
+    name=${names[at]}
     [[ $name == "$1"* && ${traits[at]} != *attached* ]] && _helpgen_addable__TOOL "$at" &&
       value+=" $name"
   done
@@ -112,8 +112,8 @@ _helpgen_allows__TOOL() {
 # Sets: at
 _helpgen_find__TOOL() {
   local name found=()
-  for at in "${!longs[@]}"; do
-    for name in ${letters[at]} ${longs[at]} ${old_names[at]}; do
+  for at in "${!names[@]}"; do
+    for name in ${all_names[at]}; do
       [[ $name == "$1"* ]] || continue
       [[ $name == "$1" ]] && return
       [[ $1 == --?* ]] && found[at]=yes
