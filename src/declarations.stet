@@ -1,7 +1,8 @@
-// Reads the entries that declare one option or one argument.
-import ./command { Argument, Mark, Option, Value }
+// Reads the entries that declare one option, argument or example.
+import ./command { Argument, Example, Mark, Option, Value }
 import ./outline { Entry }
 import ./problem { problem_at }
+import ./shell_words
 
 // Reads a line such as `option -t --to ADDRESS required: Who gets it.`
 pub fn parse_option(entry: Entry, owner: Str) -> Option {
@@ -20,13 +21,14 @@ pub fn parse_option(entry: Entry, owner: Str) -> Option {
     is_hidden: false,
   }
 
+  var marks = List<Mark>()
   for word in entry.head.words() {
     match word {
       "required" => option.is_required = true
       "repeatable" => option.is_repeatable = true
       "inherited" => option.is_inherited = true
       "hidden" => option.is_hidden = true
-      _ if is_mark(word) => {}  // A mark may come before its value, so it's read afterward.
+      _ if Mark.from_name(word) is some(mark) => marks.push(mark)
       _ if is_short_name(word) and option.short is none => option.short = word
       _ if is_long_name(word) => option.long_names.push(word)
       _ if word[0] is 'A'..='Z' and option.value is none =>
@@ -43,11 +45,10 @@ pub fn parse_option(entry: Entry, owner: Str) -> Option {
     fail problem_at(entry.line, "an option needs a -x or a --name")
   }
 
-  option.value = match option.value {
-    some(value) => marked(value, entry)
-    none if entry.head.words().any(word => is_mark(word)) =>
-      fail problem_at(entry.line, "an option needs a VALUE to be marked file or folder")
-    none => none
+  if edit option.value is some(value) {
+    apply_marks(entry.line, edit value, marks)
+  } else if not marks.is_empty() {
+    fail problem_at(entry.line, "an option needs a VALUE to be marked file or folder")
   }
 
   option
@@ -57,47 +58,63 @@ pub fn parse_option(entry: Entry, owner: Str) -> Option {
 pub fn parse_argument(entry: Entry) -> Argument {
   words = entry.head.words().list()
   [first, ..] = words else fail problem_at(entry.line, "an argument needs a name, such as FILE")
+  var is_required = true, is_repeatable = false, marks = List<Mark>()
   for word in words[1..] {
-    if word != "optional" and word != "repeatable" and not is_mark(word) {
-      fail problem_at(
+    match word {
+      "optional" => is_required = false
+      "repeatable" => is_repeatable = true
+      _ if Mark.from_name(word) is some(mark) => marks.push(mark)
+      else => fail problem_at(
         entry.line,
         "didn't expect '{word}': an argument may be optional or repeatable, and a file or a folder",
       )
     }
   }
 
-  value = marked(parse_value(entry.line, first), entry)
+  var value = parse_value(entry.line, first)
+  apply_marks(entry.line, edit value, marks)
   if value.choices.any(choice => choice.starts_with("-")) {
     fail problem_at(entry.line, "an argument's choice can't begin with a dash")
   }
 
-  Argument {
+  Argument { line: entry.line, value, summary: entry.body, is_required, is_repeatable }
+}
+
+// Reads a line such as `example Send one: parcel send a.txt`. Whether its command allows those
+// words is checked once all of the command is known.
+pub fn parse_example(entry: Entry, is_in_group: Bool) -> Example {
+  if is_in_group {
+    fail problem_at(entry.line, "a group can't be run, so it has no examples")
+  }
+
+  if entry.body.is_empty() {
+    fail problem_at(entry.line, "write an example as `example Its caption: its command line`")
+  }
+
+  // The backslash would escape the space that joins the lines, and so change the next word.
+  if entry.has_escaped_break {
+    fail problem_at(entry.line, `leave out the \ at the end of a line, since | continues it`)
+  }
+
+  Example {
     line: entry.line,
-    value,
-    summary: entry.body,
-    is_required: not words.has("optional"),
-    is_repeatable: words.has("repeatable"),
+    caption: entry.head,
+    words: shell_words.split(entry.line, entry.body),
   }
 }
 
-fn is_mark(word: Str) -> Bool { Mark.from_name(word) is not none }
-
-// Gives the value the mark that its entry has, if any.
-fn marked(take value: Value, entry: Entry) -> Value {
-  for word in entry.head.words() {
-    mark = Mark.from_name(word) else continue
+fn apply_marks(line: Int, edit value: Value, marks: [Mark]) {
+  for mark in marks {
     if not value.choices.is_empty() {
-      fail problem_at(entry.line, "{value.name} has choices, so it can't be marked {word}")
+      fail problem_at(line, "{value.name} has choices, so it can't be marked {mark.name}")
     }
 
     if value.mark is some(other) and other != mark {
-      fail problem_at(entry.line, "{value.name} can't be marked both file and folder")
+      fail problem_at(line, "{value.name} can't be marked both file and folder")
     }
 
     value.mark = mark
   }
-
-  value
 }
 
 // Reads a placeholder such as FILE or KEY=VALUE, or one with choices, such as MODE=air|sea.

@@ -1,16 +1,14 @@
 // Turns a description into a tree of commands.
 import ./command {
-  Argument, Command, Example, Option, are_owned_along, has_unique_names, is_named, is_nested,
-  names_of,
+  Argument, Command, Option, are_owned_along, has_unique_names, is_named, is_nested, names_of,
 }
-import ./declarations { is_name, parse_argument, parse_option }
+import ./declarations { is_name, parse_argument, parse_example, parse_option }
 import ./inheritance {
   Inheritance, demands, ends_with, extends, inherit, inheritance_from, inherits_throughout,
 }
 import ./outline { Entry }
 import ./problem { problem_at }
 import ./rules { Rule }
-import ./shell_words
 
 // Whether the rule is about just the options that the entry names.
 spec fn is_written_in(entry: Entry, rule: Rule, options: [Option]) -> Bool {
@@ -156,23 +154,7 @@ fn add_entry(edit command: Command, entry: Entry) {
       command.options.push(option)
     }
     "argument" => add_argument(edit command.arguments, parse_argument(entry))
-    "example" => {
-      if command.is_group {
-        fail problem_at(entry.line, "a group can't be run, so it has no examples")
-      }
-
-      if entry.body.is_empty() {
-        fail problem_at(entry.line, "write an example as `example Its caption: its command line`")
-      }
-
-      // The backslash would escape the space that joins the lines, and so change the next word.
-      if entry.has_escaped_break {
-        fail problem_at(entry.line, `leave out the \ at the end of a line, since | continues it`)
-      }
-
-      words = shell_words.split(entry.line, entry.body)
-      command.examples.push(Example { line: entry.line, caption: entry.head, words })
-    }
+    "example" => command.examples.push(parse_example(entry, command.is_group))
     _ if is_rule(entry) => {}  // A rule is read once all the options are known.
     else => fail problem_at(
       entry.line,
