@@ -13,6 +13,9 @@ pub data Entry {
 
 type Line { number: Int, indent: Size, text: Text, has_escaped_break: Bool = false }
 
+// What one row of the file is, taken by itself.
+type Row = blank | comment | start(indent: Size, text: Str) | continuation(more: Str)
+
 spec fn rows_of(source: [u8]) -> [[u8]] {
   (source.strip_prefix("\u{feff}") else source).split('\n').remaining()
 }
@@ -80,44 +83,54 @@ fn read_lines(source: [u8]) -> List<Line> {
     invariant follows_comment or can_be_continued(rows[..number])
 
     number += 1
-    whole = raw.trim_end().utf8() else fail problem_at(number, "this line isn't UTF-8")
-    text = whole.trim_start()
-    if text.is_empty() { continue }
-    if text == "#" or text.starts_with("# ") {
-      follows_comment = true
-      continue
-    }
-
-    if text.starts_with("|") and text != "|" and not text.starts_with("| ") {
-      fail problem_at(
-        number,
-        "put a space after the | that continues a line, and keep a list of choices on one line",
-      )
-    }
-
-    if whole.chars.any(char => char.is_unsafe_to_print()) {
-      fail problem_at(number, "this line has a tab or another control character")
-    }
-
-    if text.strip_prefix("|") is some(more) {
-      edit previous = lines.last() else fail problem_at(number, "there's no line to continue")
-      if follows_comment {
-        fail problem_at(
-          number,
-          "a | line can't continue an entry across a comment, so comment this line out too, or "
-            + "move the comment",
-        )
+    match read_row(number, raw) {
+      :blank => {}
+      :comment => follows_comment = true
+      :start(indent, text) => {
+        lines.push(Line { number, indent, text })
+        follows_comment = false
       }
-
-      if ends_in_escape(previous.text) { previous.has_escaped_break = true }
-      previous.text.add(" {more.trim()}")
-    } else {
-      lines.push(Line { number, indent: whole.size - text.size, text })
-      follows_comment = false
+      :continuation(more) => continue_last(edit lines, number, more, follows_comment)
     }
   }
 
   lines
+}
+
+fn read_row(number: Int, raw: [u8]) -> Row {
+  whole = raw.trim_end().utf8() else fail problem_at(number, "this line isn't UTF-8")
+  text = whole.trim_start()
+  if text.is_empty() { return :blank }
+  if text == "#" or text.starts_with("# ") { return :comment }
+
+  row: Row = match text.strip_prefix("|") {
+    none => :start(whole.size - text.size, text)
+    some(more) if more.is_empty() or more.starts_with(" ") => :continuation(more.trim())
+    some(_) => fail problem_at(
+      number,
+      "put a space after the | that continues a line, and keep a list of choices on one line",
+    )
+  }
+
+  if whole.chars.any(char => char.is_unsafe_to_print()) {
+    fail problem_at(number, "this line has a tab or another control character")
+  }
+
+  row
+}
+
+fn continue_last(edit lines: List<Line>, number: Int, more: Str, follows_comment: Bool) {
+  edit last = lines.last() else fail problem_at(number, "there's no line to continue")
+  if follows_comment {
+    fail problem_at(
+      number,
+      "a | line can't continue an entry across a comment, so comment this line out too, or "
+        + "move the comment",
+    )
+  }
+
+  if ends_in_escape(last.text) { last.has_escaped_break = true }
+  last.text.add(" {more}")
 }
 
 // Backslashes escape each other in pairs.
