@@ -242,7 +242,7 @@ test "an old name means its option in a rule, wherever that's inherited" {
 test "an example has a caption and words" {
   example = parse("command t\n  example Greet Ann: t 'hello: Ann'").examples[0]
   expect example.caption == "Greet Ann"
-    and example.words.map(word => word.value) == ["t", "hello: Ann"]
+    and example.words.map(word => word.received()) == ["t", "hello: Ann"]
   expect refusal([each("example:", "example tool")]).starts_with("2: write an example as")
   expect refusal(["group g", "  example: tool g", "  command c"]).starts_with("3: a group can't")
 }
@@ -265,12 +265,12 @@ test "an example on several lines has the words that a shell reads from those li
     }
 
     expect expected.map(words => words.map(word => word.replace("\n ", " ")))
-      == tool.examples[0].words.map(word => word.value)
+      == tool.examples[0].words.map(word => word.received())
   }
 }
 
 test "a continued line may end in a backslash that's escaped, or that's in prose" {
   tool = parse("command t\n about: In C:\\\n | only.\n example: t C:\\\\\n | b")
   expect tool.about == [`In C:\ only.`]
-  expect tool.examples[0].words.map(word => word.value) == ["t", `C:\`, "b"]
+  expect tool.examples[0].words.map(word => word.received()) == ["t", `C:\`, "b"]
 }

@@ -4,7 +4,7 @@ import ./abbreviation { matches, matches_only }
 import ./command { Argument, Command, Example, Option, Value, has_unique_names }
 import ./problem { problem_at }
 import ./rules { allows, find_breach }
-import ./shell_words { home_folder }
+import ./shell_words { advice_on }
 
 data Invocation { options: List<Given> = [], operands: List<Text> = [] }
 
@@ -160,17 +160,13 @@ pub fn argument_at(arguments: [Argument], at: Size) -> read Argument? {
 
 fn check_value(value: Value, word: Text) {
   if not value.choices.is_empty() and not value.choices.has(word) {
-    var message = "has '{word}' for {value.name}, which is one of {value.choices.join(", ")}"
-    if word.contains(home_folder) {
-      message.add("; quote the word, so that a shell leaves its ~ alone")
-    }
-
-    fail mistake(message)
+    choices = value.choices.join(", ")
+    fail mistake("has '{word}' for {value.name}, which is one of {choices}{advice_on(word)}")
   }
 }
 
 fn read_example(command: Command, example: Example) -> Invocation {
-  read(command, example.words.map(word => word.value))
+  read(command, example.words.map(word => word.received()))
 }
 
 // Follows getopt_long: options and operands mix until `--`, and `-` is an operand.
