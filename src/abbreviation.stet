@@ -54,7 +54,10 @@ fn shared_size(name: Str, rival: Str) -> Int {
   claim result >= 0
   claim result >= name.size or result >= rival.size or name[result] != rival[result]
 
-  var size = 0
-  while size < name.size and size < rival.size and name[size] == rival[size] { size += 1 }
-  size
+  most = min(name.size, rival.size)
+  for at in 0..most {
+    if name[at] != rival[at] { return at }
+  }
+
+  most
 }

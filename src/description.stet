@@ -74,9 +74,11 @@ fn parse_command(entry: Entry, inherited: Inheritance) -> Command {
   claim if succeeds { has_received(result, inherited) }
 
   var command = parse_alone(entry, inherited), subcommands = List<Command>()
-  passed_on = inheritance_from(command)
-  for child in entry.children {
-    if is_command(child) { subcommands.push(parse_command(child, passed_on)) }
+  if entry.children.any(child => is_command(child)) {
+    passed_on = inheritance_from(command)
+    for child in entry.children {
+      if is_command(child) { subcommands.push(parse_command(child, passed_on)) }
+    }
   }
 
   command.subcommands = subcommands
