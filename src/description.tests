@@ -53,6 +53,10 @@ test "a value is one placeholder if it's all names in capitals, and else lists i
   }
 }
 
+test "a value can't end at its first =" {
+  expect refusal(["option -e KEY="]) == "2: KEY has an empty or repeated choice"
+}
+
 test "a mark may stand anywhere among an entry's traits" {
   mark = each(Mark.all)
   declaration = each("option -a A {mark.name}", "option {mark.name} A -a", "argument A {mark.name}")
@@ -66,6 +70,8 @@ test "a mark is refused on a flag, on choices and with the other mark" {
 
   keyword = each("option -a", "argument")
   expect refusal(["{keyword} A=x|y {mark}"]) == "2: A has choices, so it can't be marked {mark}"
+  expect refusal(["option -o OUT file", "option -m MODE=a|b file"])
+    == "3: MODE has choices, so it can't be marked file"
   expect refusal(["{keyword} A {mark} folder file"]) == "2: A can't be marked both file and folder"
 }
 
@@ -114,6 +120,8 @@ test "an old name is declared once, like any other" {
   expect refusal(["option {first}", "option {second}"]) == "3: --a is already declared on line 2"
   expect refusal(["option {first} inherited", "command sub", "  option {second}"])
     == "4: --a is already declared on line 2"
+  expect refusal(["group g", "  option {first}", "  command sub", "    option {second}"])
+    == "5: --a is already declared on line 3"
   expect refusal(["option {first}", "command sub", "  option {second}"]) == "accepted"
 }
 
@@ -273,4 +281,17 @@ test "a continued line may end in a backslash that's escaped, or that's in prose
   tool = parse("command t\n about: In C:\\\n | only.\n example: t C:\\\\\n | b")
   expect tool.about == [`In C:\ only.`]
   expect tool.examples[0].words.map(word => word.received()) == ["t", `C:\`, "b"]
+}
+
+test "a backslash at the end of a line can't slip a forbidden option into an example" {
+  expect refusal([
+    "argument FILE repeatable",
+    "option --air",
+    "option --sea",
+    "exclusive --air --sea",
+    `example: tool --air a.txt \`,
+    "  | --sea b.txt",
+  ]) == `6: leave out the \ at the end of a line, since | continues it`
+  expect refusal(["argument FILE repeatable", `example: tool a.txt \`, "  | b.txt"])
+    .starts_with("3: leave out the")
 }

@@ -2,7 +2,10 @@
 import ./description
 import ./page { Page, pages_of }
 
-// Returns the pages of a command named `tool` that has these lines under it, from line 2 on.
+// The number of the first of the lines that these helpers are given.
+pub const first_line = 2
+
+// Returns the pages of a command named `tool` that has these lines under it.
 pub fn pages_from(lines: [Str]) -> List<Page> {
   pages_of(description.parse("command tool\n  {lines.join("\n  ")}"))
 }

@@ -81,6 +81,60 @@ test "a long label gets its own row, and a long choice breaks before a bar" {
     """
 }
 
+test "an entry is shown as one text, whatever blank lines and lone bars are inside it" {
+  page = pages_from([
+    "about: Open",
+    "  |",
+    "  | a link.",
+    "# The safe way.",
+    "option -k: Keep a copy",
+    "",
+    "  | of each file.",
+    "# option --purge: Delete each file",
+    "#   | for good, with no copy.",
+    "option -m MODE=off|on",
+    "  | required: The mode.",
+  ])[0]
+  expect screen(page, 80) == """
+    tool
+
+    Usage:
+      tool [-k] -m MODE
+
+    Open a link.
+
+    Options:
+      -k       Keep a copy of each file.
+      -m MODE  The mode. (required; one of off, on)
+
+    """
+  expect screen(pages_from(["| : Open", "|", "| a link."])[0], 80)
+    .starts_with("tool - Open a link.\n")
+}
+
+test "choices and examples that have a ~ are shown as they were written" {
+  page = pages_from([
+    "option -o OP=eq|=~|~=: The test.",
+    "example: tool -o =~",
+    "example: tool -o ~=",
+  ])[0]
+  expect screen(page, 80) == """
+    tool
+
+    Usage:
+      tool [-o OP]
+
+    Options:
+      -o OP  The test. (one of eq, =~, ~=)
+
+    Examples:
+      tool -o =~
+
+      tool -o ~=
+
+    """
+}
+
 test "long names line up only when some option has a letter" {
   expect screen(pages_from(["option --x"])[0], 80).ends_with("Options:\n  --x\n")
   expect screen(pages_from(["option --x", "option -y"])[0], 80).ends_with("\n      --x\n  -y\n")

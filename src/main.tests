@@ -52,89 +52,6 @@ test "the rest of an entry whose first line is commented out is refused" with sc
   })
 }
 
-test "an empty comment in the middle of an example is refused at the next | line" with scenarios {
-  text = """
-    command t: Tidy files.
-      option -k: Keep a copy.
-      option -v: Say more.
-      example: t
-        | -k
-    #
-
-        | -v
-    """
-  with_description(text, () => {
-    result = run_command("usage tool")
-    expect result.exit_code == 1 and result.stdout == "" and result.stderr.contains("line 8:")
-  })
-}
-
-test "blank lines may be inside an entry, and comments between entries" with scenarios {
-  text = """
-    command t: Tidy files.
-      # The safe way.
-      option -k: Keep a copy
-
-        | of each file.
-      # option --purge: Delete each file
-      #   | for good, with no copy.
-      option -v: Say
-        | more.
-    """
-  screen = """
-    t - Tidy files.
-
-    Usage:
-      t [-k] [-v]
-
-    Options:
-      -k  Keep a copy of each file.
-      -v  Say more.
-
-    """
-  with_description(text, () => {
-    expect run_command("screen tool") == CommandResult { stdout: screen }
-  })
-}
-
-test "a list of choices can't be wrapped at a bar, and nor can any other entry" with scenarios {
-  (action, entries, line) = each(
-    ("screen", "option --tls MODE=off|optional\n    |required: Whether to use TLS.", 3),
-    ("usage", "option -v\n  option --show WHAT=all|visible\n\n    |hidden: What to show.", 5),
-    ("validate", "argument WORD optional repeatable\n  example: t a\n    | b\n    |sort", 5),
-  )
-  with_description("command t\n  {entries}\n", () => {
-    expect run_command("{action} tool") == CommandResult {
-      exit_code: 1,
-      stderr: "helpgen: line {line}: put a space after the | that continues a line, and keep a "
-        + "list of choices on one line\n",
-    }
-  })
-}
-
-test "a bar may be alone on its line, and a mark may follow its space" with scenarios {
-  text = """
-    command t: Open
-      |
-      | a link.
-      option -m MODE=off|on
-        | required: The mode.
-    """
-  screen = """
-    t - Open a link.
-
-    Usage:
-      t -m MODE
-
-    Options:
-      -m MODE  The mode. (required; one of off, on)
-
-    """
-  with_description(text, () => {
-    expect run_command("screen tool") == CommandResult { stdout: screen }
-  })
-}
-
 test "KEY=VALUE is shown whole, and an example may give it any word" with scenarios {
   text = """
     command t: Run a job.
@@ -220,69 +137,6 @@ test "a placeholder may have several = signs, and be inherited or an argument" w
   with_description(text, () => {
     expect run_command("usage tool")
       == CommandResult { stdout: "t COMMAND ...\nt set [-c SECTION=KEY=VALUE] NAME=VALUE...\n" }
-  })
-}
-
-test "an example may have a ~ that no shell would replace" with scenarios {
-  text = """
-    command t
-      option -o OP=eq|=~|~=: The test.
-      example: t -o =~
-      example: t -o ~=
-    """
-  screen = """
-    t
-
-    Usage:
-      t [-o OP]
-
-    Options:
-      -o OP  The test. (one of eq, =~, ~=)
-
-    Examples:
-      t -o =~
-
-      t -o ~=
-
-    """
-  with_description(text, () => {
-    expect run_command("screen tool") == CommandResult { stdout: screen }
-
-    write_file("tool", "command t\n  option --p P=k=a:~/b|x\n  example: t --p k='a:~/b'\n")
-    expect run_command("usage tool") == CommandResult { stdout: "t [--p P]\n" }
-  })
-}
-
-test "a choice whose ~ a shell would replace is refused, with advice to quote it" with scenarios {
-  text = """
-    command t
-      option --cache DIR=~/.cache|/var/cache
-      example: t --cache '~/.cache'
-      example: t --cache=~/.cache
-      example: t --cache ~/.cache
-    """
-  with_description(text, () => {
-    expect run_command("validate tool") == CommandResult {
-      exit_code: 1,
-      stderr: "helpgen: line 5: this example has '<home folder>/.cache' for DIR, which is one of "
-        + "~/.cache, /var/cache; quote the word, so that a shell leaves its ~ alone\n",
-    }
-
-    word = each("k=a:~/b", "~ann")
-    write_file("tool", "command t\n  option --p P={word}|x\n  example: t --p {word}\n")
-    result = run_command("validate tool")
-    expect result.exit_code == 1
-      and result.stderr.contains("line 3:")
-      and result.stderr.contains("quote the word")
-  })
-}
-
-test "a value can't end at its first =" with scenarios {
-  with_description("command t\n  option -e KEY=\n", () => {
-    expect run_command("validate tool") == CommandResult {
-      exit_code: 1,
-      stderr: "helpgen: line 2: KEY has an empty or repeated choice\n",
-    }
   })
 }
 
@@ -402,19 +256,6 @@ test "old names are shown in a note, and nowhere else but an example" with scena
   })
 }
 
-test "an old name can't be given along with its main one, or declared again" with scenarios {
-  with_description("command t\n  option --quiet --silent\n  example: t --quiet --silent\n", () => {
-    expect run_command("validate tool")
-      == CommandResult { exit_code: 1, stderr: "helpgen: line 3: this example repeats --quiet\n" }
-
-    write_file("tool", "group t\n  option --quiet --silent\n  command send\n    option --silent\n")
-    expect run_command("validate tool") == CommandResult {
-      exit_code: 1,
-      stderr: "helpgen: line 4: --silent is already declared on line 2\n",
-    }
-  })
-}
-
 // Each edit replaces one word of the sample with another of its words, or with any text.
 test "a damaged description is refused at one of its lines, or gives every output" (
   edits: List<(u16, u16, Text?)>,
@@ -443,14 +284,5 @@ test "a reader that goes away ends the tool with 141" with scenarios {
     process = start_command(each("usage tool", "screen tool", "completions tool"))
     process.close_output()
     expect process.wait_for_exit(1m) == 141
-  })
-}
-
-test "no script is written for a description that marks its choices" with scenarios {
-  with_description("command t\n  option -o OUT file\n  option -m MODE=a|b file\n", () => {
-    expect run_command("bash tool") == CommandResult {
-      exit_code: 1,
-      stderr: "helpgen: line 3: MODE has choices, so it can't be marked file\n",
-    }
   })
 }

@@ -3,6 +3,11 @@ import ./problem { Problem }
 const needs_space =
   "put a space after the | that continues a line, and keep a list of choices on one line"
 
+fn problem_in(source: Str) -> Problem? {
+  _ = parse(source) catch problem { return problem }
+  none
+}
+
 test "entries nest by their indentation" {
   root = parse("a\n  b\n      c\n  d\n")
   expect root.children.map(child => (child.keyword, child.line)) == [("b", 2), ("d", 4)]
@@ -24,18 +29,29 @@ test "a bar continues a line past a blank one, but not past a comment" {
   }
 }
 
+test "an empty comment in the middle of an entry is refused at the next | line" {
+  expect parse("command t\n  example: t\n    | -k\n#\n\n    | -v") fails Problem { line: 6, .. }
+}
+
 test "only a space may follow a continuing bar, unless it's alone on its line" {
   expect parse("a: b\n  |{each("", " ", "\r", "\t")}\n").body == "b"
   expect parse("a: b\n  |{each("c", "|", ":", "\tc", "\u{a0}c")}") fails Problem { line: 2, .. }
 }
 
+test "a list of choices can't be wrapped at a bar, and nor can any other entry" {
+  (entries, line) = each(
+    ("option --tls MODE=off|optional\n    |required: Whether to use TLS.", 3),
+    ("option -v\n  option --show WHAT=all|visible\n\n    |hidden: What to show.", 5),
+    ("argument WORD optional repeatable\n  example: t a\n    | b\n    |sort", 5),
+  )
+  expect problem_in("command t\n  {entries}\n") == Problem { line, message: needs_space }
+}
+
 test "a | line with several mistakes is refused for its bar, then its text, then its place" {
   start = each("", "a: b\n# c\n")
-  expect parse("{start}|d\te") fails Problem { message: needs_space, .. }
-  expect parse("{start}{each("| d\te", "\t| d")}") fails Problem {
-    message: "this line has a tab or another control character",
-    ..,
-  }
+  expect problem_in("{start}|d\te")?.message == needs_space
+  expect problem_in("{start}{each("| d\te", "\t| d")}")?.message
+    == "this line has a tab or another control character"
 }
 
 test "a comment has no effect on nesting" {
