@@ -18,3 +18,14 @@ pub fn refusal(lines: [Str]) -> Text {
 pub const parcel: [u8] = embed "../examples/parcel.txt"
 
 pub fn parcel_pages() -> List<Page> { pages_of(description.parse(parcel)) }
+
+pub fn page_with_old_names() -> Page {
+  pages_from([
+    "argument FILE: What to copy.",
+    "option -q --quiet --silent --hush: Say less.",
+    "option -v --verbose: Say more.",
+    "option --color --colour WHEN=always|never: When to use color.",
+    "exclusive --silent --verbose",
+    "example: tool --sil --col=never a.txt",
+  ])[0]
+}

@@ -1,4 +1,4 @@
-import ./fixtures { pages_from, parcel_pages }
+import ./fixtures { page_with_old_names, pages_from, parcel_pages }
 
 test "a command's screen" {
   expect screen(parcel_pages()[1], 80) == """
@@ -112,6 +112,26 @@ test "an entry is shown as one text, whatever blank lines and lone bars are insi
     .starts_with("tool - Open a link.\n")
 }
 
+test "KEY=VALUE is shown whole, and an example may give it any word" {
+  page = pages_from([
+    "option -e --env KEY=VALUE repeatable: Set a variable.",
+    "example: tool -e A=1 --env=B=2 -e HOME",
+  ])[0]
+  expect screen(page, 80) == """
+    tool
+
+    Usage:
+      tool [-e KEY=VALUE]...
+
+    Options:
+      -e, --env KEY=VALUE  Set a variable. (repeatable; abbreviation --e)
+
+    Examples:
+      tool -e A=1 --env=B=2 -e HOME
+
+    """
+}
+
 test "choices and examples that have a ~ are shown as they were written" {
   page = pages_from([
     "option -o OP=eq|=~|~=: The test.",
@@ -131,6 +151,27 @@ test "choices and examples that have a ~ are shown as they were written" {
       tool -o =~
 
       tool -o ~=
+
+    """
+}
+
+test "old names are shown in a note, and nowhere else but an example" {
+  expect screen(page_with_old_names(), 120) == """
+    tool
+
+    Usage:
+      tool [-q | -v] [--color WHEN] FILE
+
+    Arguments:
+      FILE              What to copy.
+
+    Options:
+      -q, --quiet       Say less. (also --silent, --hush; abbreviation --q; not with --verbose)
+      -v, --verbose     Say more. (abbreviation --v; not with --quiet)
+          --color WHEN  When to use color. (also --colour; one of always, never; abbreviation --c)
+
+    Examples:
+      tool --sil --col=never a.txt
 
     """
 }

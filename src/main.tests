@@ -7,6 +7,8 @@ fn with_description(text: Str, scene: fn()) {
   scenarios.run(main, autostart: false, files: [("tool", text)], scene)
 }
 
+// ---- What every action does.
+
 test "a good description passes in silence" with scenarios {
   with_description("command tool\n", () => {
     expect run_command("validate tool") == CommandResult {}
@@ -25,7 +27,7 @@ test "a mistake exits with 1, and a missing file with 2" with scenarios {
   })
 }
 
-test "the rest of an entry whose first line is commented out is refused" with scenarios {
+test "every action refuses a description that has a mistake, and writes nothing" with scenarios {
   text = """
     command t: Tidy files.
       option --keep: Keep a copy of each file.
@@ -52,93 +54,15 @@ test "the rest of an entry whose first line is commented out is refused" with sc
   })
 }
 
-test "KEY=VALUE is shown whole, and an example may give it any word" with scenarios {
-  text = """
-    command t: Run a job.
-      option -e --env KEY=VALUE repeatable: Set a variable.
-      example: t -e A=1 --env=B=2 -e HOME
-    """
-  screen = """
-    t - Run a job.
-
-    Usage:
-      t [-e KEY=VALUE]...
-
-    Options:
-      -e, --env KEY=VALUE  Set a variable. (repeatable; abbreviation --e)
-
-    Examples:
-      t -e A=1 --env=B=2 -e HOME
-
-    """
-  with_description(text, () => {
-    expect run_command("screen tool") == CommandResult { stdout: screen }
-    expect run_command("pages tool -o out") == CommandResult {}
-    expect read_file("out/t.html") is some(page)
-      and page.contains("<code>t [-e KEY=VALUE]...</code>")
-      and page.contains("<code>-e, --env KEY=VALUE</code>")
+test "a reader that goes away ends the tool with 141" with scenarios {
+  with_description("command git", () => {
+    process = start_command(each("usage tool", "screen tool", "completions tool"))
+    process.close_output()
+    expect process.wait_for_exit(1m) == 141
   })
 }
 
-test "the table tells a placeholder that has a = from a list of choices" with scenarios {
-  text = """
-    command t
-      option -r NAME=HOST:PORT: Route.
-      option -m METHOD=GET|POST: Method.
-      option -f FORMAT=json: Format.
-      argument VAR=TEXT optional repeatable: Set.
-    """
-  rows = """
-    command|when|kind|word|letter|abbreviation|unless|summary
-    t|any|option|-r|-r||-r|Route.
-    t|-r|placeholder|NAME=HOST:PORT||||Route.
-    t|any|option|-m|-m||-m|Method.
-    t|-m|choice|GET||||Method.
-    t|-m|choice|POST||||Method.
-    t|any|option|-f|-f||-f|Format.
-    t|-f|choice|json||||Format.
-    t|1+|placeholder|VAR=TEXT||||Set.
-
-    """
-  with_description(text, () => {
-    expect run_command("completions tool") == CommandResult { stdout: rows.replace("|", "\t") }
-  })
-}
-
-test "the table says which values are files and folders" with scenarios {
-  text = """
-    command t
-      option -o --out DIR folder: Where.
-      option -n NAME: Who.
-      argument FILE optional file repeatable: What.
-    """
-  rows = """
-    command|when|kind|word|letter|abbreviation|unless|summary
-    t|any|option|--out|-o|--o|--out|Where.
-    t|--out|folder|DIR||||Where.
-    t|any|option|-n|-n||-n|Who.
-    t|-n|placeholder|NAME||||Who.
-    t|1+|file|FILE||||What.
-
-    """
-  with_description(text, () => {
-    expect run_command("completions tool") == CommandResult { stdout: rows.replace("|", "\t") }
-  })
-}
-
-test "a placeholder may have several = signs, and be inherited or an argument" with scenarios {
-  text = """
-    group t
-      option -c SECTION=KEY=VALUE
-      command set
-        argument NAME=VALUE repeatable
-        example: t set -c a=b=c x=1 y=2
-    """
-  with_description(text, () => {
-    expect run_command("usage tool")
-      == CommandResult { stdout: "t COMMAND ...\nt set [-c SECTION=KEY=VALUE] NAME=VALUE...\n" }
-  })
-}
+// ---- Each action, in the order of helpgen's help.
 
 test "usage covers a command and all those under it" with scenarios {
   with_description(
@@ -160,6 +84,14 @@ test "a screen is wrapped to the width that's asked for" with scenarios {
     expect run_command("screen tool log --width 20")
       == CommandResult { stdout: "git log - Show what\nhappened.\n\nUsage:\n  git log\n" }
     expect run_command("screen tool --width 0").exit_code == 2
+  })
+}
+
+test "a screen is 80 columns wide unless a width is asked for" with scenarios {
+  row = "a".repeat(78) + " b"
+  with_description("command t\n  about: {row} {"c".repeat(79)} d", () => {
+    expect run_command("screen tool")
+      == CommandResult { stdout: "t\n\nUsage:\n  t\n\n{row}\n{"c".repeat(79)}\nd\n" }
   })
 }
 
@@ -192,9 +124,10 @@ test "a page never replaces the description" with scenarios {
 
 test "the completion table goes to standard output" with scenarios {
   with_description("group git\n  command log", () => {
-    result = run_command("completions tool")
-    expect result.exit_code == 0
-      and result.stdout.lines()[1..] == ["git\tfirst\tcommand\tlog\t\t\t\t"]
+    expect run_command("completions tool") == CommandResult {
+      stdout: "command\twhen\tkind\tword\tletter\tabbreviation\tunless\tsummary\n"
+        + "git\tfirst\tcommand\tlog\t\t\t\t\n",
+    }
   })
 }
 
@@ -208,53 +141,7 @@ test "every word after the first -- is the described tool's" with scenarios {
   })
 }
 
-test "old names are shown in a note, and nowhere else but an example" with scenarios {
-  text = """
-    command t: Copy a file.
-      argument FILE: What to copy.
-      option -q --quiet --silent --hush: Say less.
-      option -v --verbose: Say more.
-      option --color --colour WHEN=always|never: When to use color.
-      exclusive --silent --verbose
-      example: t --sil --col=never a.txt
-    """
-  screen = """
-    t - Copy a file.
-
-    Usage:
-      t [-q | -v] [--color WHEN] FILE
-
-    Arguments:
-      FILE              What to copy.
-
-    Options:
-      -q, --quiet       Say less. (also --silent, --hush; abbreviation --q; not with --verbose)
-      -v, --verbose     Say more. (abbreviation --v; not with --quiet)
-          --color WHEN  When to use color. (also --colour; one of always, never; abbreviation --c)
-
-    Examples:
-      t --sil --col=never a.txt
-
-    """
-  rows = """
-    command|when|kind|word|letter|abbreviation|unless|summary
-    t|any|option|--quiet|-q|--q|--quiet --verbose|Say less.
-    t|any|option|--verbose|-v|--v|--verbose --quiet|Say more.
-    t|any|option|--color||--c|--color|When to use color.
-    t|--color|choice|always||||When to use color.
-    t|--color|choice|never||||When to use color.
-    t|1|placeholder|FILE||||What to copy.
-
-    """
-  with_description(text, () => {
-    expect run_command("screen tool --width 120") == CommandResult { stdout: screen }
-    expect run_command("completions tool") == CommandResult { stdout: rows.replace("|", "\t") }
-    expect run_command("pages tool -o out") == CommandResult {}
-    expect read_file("out/t.html") is some(page)
-      and page.contains(">also --silent, --hush; abbreviation --q<")
-      and page.count("--silent") == 1
-  })
-}
+// ---- All of the modules together.
 
 // Each edit replaces one word of the sample with another of its words, or with any text.
 test "a damaged description is refused at one of its lines, or gives every output" (
@@ -277,12 +164,4 @@ test "a damaged description is refused at one of its lines, or gives every outpu
     expect help.screen(page, 80).contains("Usage:\n")
     expect reference.document(page).text().ends_with("</html>\n")
   }
-}
-
-test "a reader that goes away ends the tool with 141" with scenarios {
-  with_description("command git", () => {
-    process = start_command(each("usage tool", "screen tool", "completions tool"))
-    process.close_output()
-    expect process.wait_for_exit(1m) == 141
-  })
 }

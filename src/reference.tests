@@ -1,4 +1,4 @@
-import ./fixtures { pages_from, parcel_pages }
+import ./fixtures { page_with_old_names, pages_from, parcel_pages }
 
 fn links_in(html: Str) -> List<Text> {
   html.split_text("href=\"").list()[1..].map(rest => Text(rest.cut('"').0))
@@ -49,4 +49,15 @@ test "the description's text is never taken as markup" {
     ])[0]
   )
   expect not html.text().contains("<b>") and html.text().count("&lt;b&gt;") == 6
+}
+
+test "KEY=VALUE is shown whole" {
+  html = document(pages_from(["option -e --env KEY=VALUE repeatable"])[0]).text()
+  expect html.contains("<code>tool [-e KEY=VALUE]...</code>")
+  expect html.contains("<code>-e, --env KEY=VALUE</code>")
+}
+
+test "an old name is shown in a note, and nowhere else" {
+  html = document(page_with_old_names()).text()
+  expect html.contains(">also --silent, --hush; abbreviation --q<") and html.count("--silent") == 1
 }

@@ -9,6 +9,16 @@ test "an option goes by its shorter name, with its value" {
     == ["tool -o FILE [--via MODE]"]
 }
 
+test "a placeholder may have several = signs, and be inherited or an argument" {
+  expect usage_of([
+    "group g",
+    "  option -c SECTION=KEY=VALUE",
+    "  command set",
+    "    argument NAME=VALUE repeatable",
+    "    example: tool g set -c a=b=c x=1 y=2",
+  ])[2..] == ["tool g COMMAND ...", "tool g set [-c SECTION=KEY=VALUE] NAME=VALUE..."]
+}
+
 test "dots repeat one whole option, and never a choice" {
   expect usage_of(["option -v repeatable", "option -I DIR repeatable"])
     == ["tool [-v]... [-I DIR]..."]
