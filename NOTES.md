@@ -6,9 +6,9 @@ None.
 ## Rules that must always hold
 1. If I type what a usage line shows, the description allows it. Every way to use a command's visible
    options is on one of its lines.
-2. A command's usage lines, help screen, reference page and completion rows show the same options.
-   Neither a hidden option nor its values are ever shown or suggested. An old name is never offered,
-   and apart from my own text and examples, it's only shown in its visible option's note.
+2. A command's usage lines, help screen, reference page and completion rows show the same options,
+   and never a hidden one. Nor is a hidden option, one of its values or an old name ever suggested.
+   Apart from my own text and examples, an old name is only shown in its visible option's note.
 3. My tool receives what helpgen gave me. A printed example is valid for the command whose page it's
    on, what Tab inserts arrives exactly, and a choice from either one arrives just as I listed it.
 4. If I type a listed abbreviation, it matches exactly one option, even counting hidden options and
@@ -46,7 +46,7 @@ None.
 - The described tool reads its command line as GNU's `getopt_long` does, with command names before
   options. So `parcel send -v` is valid, `parcel -v send` isn't, and an example may bundle letters,
   abbreviate long names and use `--`. A whole name, main or old, wins over the longer names that it
-  begins. A value that begins with a dash has to be attached, as in `--offset=-5`.
+  begins.
 - An example is refused if it runs a subcommand of the command that it's under, or has a hidden
   option. So are pipes, redirections, variables and wildcards, unless they're quoted.
 - An example is continued with `|` alone. It's refused if the line before ends in a shell's `\`.

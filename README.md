@@ -1,8 +1,46 @@
 # helpgen
-Describe a tool's commands and options once. helpgen writes its usage lines, help screens, linked
-reference pages, completion table and Tab completion for bash, so they can't drift apart.
+helpgen writes the help for a command-line tool. You describe the tool's commands and options once, in
+a text file. From that it makes the help screens, usage lines, linked reference pages and Tab
+completion, so they can't drift apart.
 
-Build it with `stet release -o out/helpgen`, and put `out` on your PATH. Then:
+## A first help screen
+Build helpgen with `stet release -o out/helpgen`, and put the folder `out` on your PATH. Save this
+description as ship.txt:
+```
+command ship: Send a parcel.
+  argument FILE: The packing list.
+  option -t --to ADDRESS required: Who gets the parcel.
+  option --air: Send it by air.
+  option --sea: Send it by sea.
+  one-of --air --sea
+  example Send books by sea: ship --to Ann --sea books.txt
+```
+Then run this command:
+```
+helpgen screen ship.txt
+```
+It prints the tool's help screen:
+```
+ship - Send a parcel.
+
+Usage:
+  ship -t ADDRESS (--air | --sea) FILE
+
+Arguments:
+  FILE              The packing list.
+
+Options:
+  -t, --to ADDRESS  Who gets the parcel. (required; abbreviation --t)
+      --air         Send it by air. (abbreviation --a; not with --sea)
+      --sea         Send it by sea. (abbreviation --s; not with --air)
+
+Examples:
+  # Send books by sea
+  ship --to Ann --sea books.txt
+```
+
+## What else it writes
+examples/parcel.txt describes a larger tool, which has subcommands. Try each action on it:
 
     helpgen validate examples/parcel.txt                 # report the first mistake, if any
     helpgen usage examples/parcel.txt                    # the usage lines of every command
@@ -12,10 +50,56 @@ Build it with `stet release -o out/helpgen`, and put `out` on your PATH. Then:
     helpgen suggest examples/parcel.txt -- send --s      # what fits the last of these words
     helpgen bash examples/parcel.txt                     # a script that makes Tab work in bash
 
-It exits with 1 for a mistake in the description, and then writes nothing. It exits with 2 for a
+helpgen exits with 1 for a mistake in the description, and then writes nothing. It exits with 2 for a
 wrong command line, or a file that it can't read or write.
 
+## What's proved, and what's only tested
+The proofs begin with a description as helpgen has read it, and end before any text is printed. So
+these are only tested: reading the description, apart from its `|` lines; accepting one that has no
+mistake; the final text that's printed or saved; and all of the bash script, which has its own copy of
+the rules.
+
+Within those limits, this much is proved:
+- **Usage lines** never permit two exclusive options, leave out a required option or choice, or name an
+  option twice in one command line. That's checked on every run, and a line that failed would stop the
+  program. The proof is that only lines that passed are used.
+- **An example** passes exactly when its command allows what was read from it, and none of its options
+  is hidden. All of them are checked before any is printed.
+- **A listed abbreviation** is more than dashes, and begins its option's main name and no name of any
+  other option, even an old or a hidden one.
+- **A name** belongs to just one of a command's options. A main or old name finds its option when it's
+  typed in full, or cut short so that it begins no other option's name.
+- **A command's list of options,** from which its screen, page and table are written, has exactly the
+  visible ones, or none for a group. The usage lines name just those, and "not with" names no other.
+- **Each `exclusive`, `one-of` and `required`** becomes a rule of its command, and a subcommand gets its
+  parent's inherited options. However far down, those still exclude each other, and a required choice
+  stays required if all of its options are inherited.
+- **A suggested option** is visible, and isn't a repeat unless it's repeatable. If the command can be
+  run at all, no suggested option leads to a dead end, nothing is suggested after one, and the search
+  for them is exact. A dead end here is a set of options that can't meet the command's rules,
+  whichever visible ones are added.
+- **Every command that a page links to** has a page.
+- **Wrapping** cuts prose into pieces that lose nothing but spaces, and its rows keep them all in order.
+- **A `|` line** is refused if a comment stands between it and its entry's first line, or if text
+  touches its bar.
+
+The rest is only tested:
+
+| Part | What's only tested |
+|-|-|
+| Usage lines | Writing a line as text, covering every allowed combination, and using one line whenever one is enough. |
+| Examples | Reading the options, values and arguments from the text, apart from matching a long name. |
+| Abbreviations | That an option has one when it can, and that it's the shortest. |
+| Old names | That a whole command line is just as valid with one, the "also" note, and refusing a name that one option has twice. |
+| The list of options | That each output prints all that it should, and which options get "not with" and "required". |
+| Rules | That a command gets no others, and that all of a group's options count as inherited. |
+| Suggestions | Reading the typed words, finding their command, and telling the search which options are visible. Which commands and values are offered, that a hidden option's values never are, and that nothing that fits is left out. Being stuck in other ways: after a wrong word, with a required option missing after `--`, or at an option whose choices all begin with a dash. |
+| Links | Naming and saving the files, that a link goes to the command that it shows, and the links within a page. |
+| Wrapping | That a word is only cut beside a wide character, the widths, and the rest of the layout. |
+| `\|` lines | Which line the message names. |
+
 ## The description
+A description has one entry on each line, and indentation shows which command an entry belongs to:
 ```
 group parcel: Send and track parcels.
   option -v --verbose: Say more about each step.
@@ -51,6 +135,9 @@ parcel track --watch [--last] [-v] [ID...]
 
 Summaries and captions can be left out. examples/parcel.txt uses nearly all of this.
 
+An entry's first part ends at the first colon that has a space or the entry's end after it. So a last
+choice that ends in a colon needs a second one, as in `option --drive D=C:|D:: The drive.`
+
 A subcommand that inherits only part of a `one-of` needs none of it. With `one-of -a -b` and only
 `-a` inherited, it shows `[-a]`. The options that it does inherit still exclude each other.
 
@@ -63,8 +150,9 @@ capitals can't be written: `METHOD=GET` is a placeholder.
 A VALUE or an argument that has no choices may be marked `file` or `folder` before the colon, as in
 `option -o --out DIR folder`. Only completion uses the mark.
 
-A line that begins with `|` continues the one before. Put a space after the bar, unless it's alone on
-its line. A list of choices stays on one line: `|hidden` is refused, and `| hidden` is the mark.
+A line that begins with `|` continues the one before, and is joined to it with a space, even in
+Japanese. Put a space after the bar, unless it's alone on its line. A list of choices stays on one
+line: `|hidden` is refused, and `| hidden` is the mark.
 
 A line that begins with `#` and a space is a comment. Blank lines may come before a `|` line, but a
 comment inside an entry is a mistake, so to comment out an entry, comment out all of its lines. **To
@@ -97,7 +185,8 @@ another option's old name can make it longer. As with any name, declaring an old
 command is a mistake, even on one option or through inheritance.
 
 ## The completion table
-It's tab-separated, with a header, and has a row for each thing that may be typed.
+`helpgen completions` prints a table that's tab-separated, with a header, and has a row for each
+thing that may be typed.
 
 | Column | Meaning |
 |-|-|
@@ -145,7 +234,16 @@ redirection isn't an argument, and its target completes as a file.
 While readline's `completion-ignore-case` is on, the last part of a path matches in any case, and a
 name is inserted as it's spelled on disk. Commands, options and choices always match by exact case.
 
-Its limits:
+## Limits
+- Two tools can share a page's name, as `mkfs ext4` and `mkfs.ext4` do. In one folder, the later page
+  replaces the earlier.
+- A value that begins with a dash has to be attached, as in `--to=-5`. Nothing is suggested after
+  `--to -5`.
+- Ten thousand commands of 50 options each take about two seconds. Long webs of rules cost more,
+  because exact usage lines can grow exponentially. Among one command's 80 options, 160 random
+  exclusions give 20 MB of them in about ten seconds, and among 200 options, 150 take twice that.
+
+The bash script has some limits of its own:
 - Anyone can read the names and choices of hidden options in the script.
 - It expands nothing, so `$HOME`, `*.txt`, `{a,b}` and `$(...)` each count as one word of plain text.
   The exception is a `~/` that begins the path being completed. So `~/do` completes, but `$HOME/do`,
@@ -158,64 +256,15 @@ Its limits:
 - Bash decides which command a Tab belongs to, and 5.2 doesn't ask the script in a few places. Those
   are after a redirection that has an `&`, such as `2>&1`, or that comes before the tool's name, after
   a second `>|`, right after an escaped `;`, `&`, `|`, `(`, `{` or backtick, and on a continued line.
+  It also skips the script after `do`, `then`, `time` or `!`, and after `{` and an open quote.
+- An `ERR` trap under `set -E` disturbs Tab, and what it prints can end up on the line.
 - Summaries aren't shown, and bash sorts the words that it lists.
 - With 300 commands of 50 options each, Tab takes 0.01 to 0.08 seconds. Finding dead ends is a
   search, so a large web of overlapping `one-of` rules can take longer. So can a huge folder: 20,000
-  matching files take most of a second.
+  matching files take most of a second. Tab is also slow after thousands of words.
 
-## What's proved, and what isn't
-No proof covers these three things, which are only tested:
-- Reading the description: cutting it into entries, and turning those into a command's options,
-  arguments and examples. The proofs take these as they were read, apart from those on `|` lines.
-- That a description with no mistake is accepted.
-- The final text that's printed or saved.
-
-Within those limits:
-- **Continued lines:** it's proved that a description is refused if a comment stands between a `|`
-  line and the first line of its entry, or if such a line has text after its bar that doesn't begin
-  with a space. Which line the message names is only tested.
-- **Rules:** it's proved that each `exclusive`, `one-of` and `required` becomes a rule of its
-  command, and that a subcommand gets its parent's inherited options. However far down, no command
-  allows two inherited options that exclude each other above it, or lets a required choice be left
-  out if all of its options are inherited. That a command gets no rule beyond those is only tested,
-  and so is that all of a group's options count as inherited.
-- **Usage lines** are checked on every run, and a line that failed would stop the program. It's
-  proved that a page's lines are written from ones that passed. Those never permit two exclusive
-  options, leave out a required option or choice, or name an option twice in one command line.
-  Writing a line as text, with its brackets, bars, dots, values and arguments, is only tested. So is
-  that the lines cover every allowed combination, and that there's just one whenever one is enough.
-- **Examples** are all checked before any is printed. It's proved that an example passes exactly
-  when its command allows the options, values and arguments that were read from it, and no option is
-  hidden. Reading those from the example's text is only tested, apart from matching a long name.
-- **Abbreviations:** it's proved that each listed one is more than dashes, and begins its option's
-  main name. It begins no main or old name of any other option, even a hidden one. That an option
-  has one when it can, and that it's the shortest, is only tested.
-- **Old names:** it's proved that no two of a command's options share a name, and that a main or old
-  name finds its option when it's typed in full. So does a name that's cut short, if no other option's
-  name begins that way. That a whole command line is just as valid with an old name as with the main
-  one is only tested. So are the "also" note, and refusing a name that one option has twice.
-- **The same options everywhere:** the help screen, the page and the table are all written from one
-  list of a command's options. It's proved that the list has exactly the visible ones (a group's is
-  empty), that the usage lines name just those, and that "not with" names no other. That each output
-  prints all that it should is only tested, and so is which options get "not with" and "required".
-- **Suggestions:** it's proved that a suggested option is visible, and isn't a repeat unless it's
-  repeatable. For a command that can be run at all, it's also proved that the search for dead ends is
-  exact, that nothing is suggested after a dead end, and that no suggested option leads to one. A dead
-  end here is a set of options that can't meet the command's rules, whichever visible ones are added.
-  These are only tested:
-  - That the search is told correctly which options are visible.
-  - Other dead ends: a wrong word, a required option that's still missing after `--`, and the name of
-    an option whose choices all begin with a dash.
-  - Reading the typed words, and finding their command.
-  - Which commands and values are offered, and that a hidden option's values never are.
-  - That no row that fits is left out.
-- **The bash script** is only tested. It has its own copy of those rules, written in bash.
-- **Links:** it's proved that every command that a page links to has a page. Naming the files,
-  saving them, that a link goes to the command that it shows, and the links to options within a
-  page are only tested.
-- **Wrapping:** it's proved that cutting prose into pieces loses no text but spaces, and that dividing
-  pieces into rows keeps them all, in order. That a word is only cut beside a wide character is
-  tested, as are widths and the rest of the layout.
+## The tests
+`stet prove` checks the proofs, and `stet test` runs the tests that are beside each module in src/.
 
 Python scripts judge the built program from outside, so `stet test --scripts` needs python3 and bash 5.
 Most draw random tools up to six levels deep from test/model.py, which uses every kind of entry.
@@ -226,7 +275,3 @@ have a `~`. test/suggestions_hold.py finishes each suggested line and reads it w
 test/tab_*.py press Tab in a real bash: they compare it with `suggest`, time it, try paths in any
 case, and check that odd names and choices reach the tool exactly and that nothing in them is run.
 test/scripts_stay_apart.py checks that no two tools' scripts define the same thing.
-
-Ten thousand commands of 50 options each take about two seconds. Long webs of rules cost more,
-because exact usage lines can grow exponentially. Among one command's 80 options, 160 random
-exclusions give 20 MB of them in about ten seconds, and among 200 options, 150 take twice that.

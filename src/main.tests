@@ -79,6 +79,17 @@ test "usage covers a command and all those under it" with scenarios {
   )
 }
 
+const readme: Str = embed "../README.md"
+
+test "README.md's first command prints the screen that it shows" with scenarios {
+  [_, text, _, command, _, screen, ..] = readme.split_text("```\n").list()
+    else panic("README.md begins with a description, a command and a screen")
+  with_description("", () => {
+    write_file("ship.txt", text)
+    expect run_command(command.trim().trim_prefix("helpgen ")) == CommandResult { stdout: screen }
+  })
+}
+
 test "a screen is wrapped to the width that's asked for" with scenarios {
   with_description("group git\n  command log: Show what happened.", () => {
     expect run_command("screen tool log --width 20")
