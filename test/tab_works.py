@@ -138,6 +138,8 @@ def check_ignored_case(bash):
     assert bash.listed("m -", by="\t\t") == ["-A", "-a"]
     assert bash.listed("m -a ", by="\t\t") == ["Fast", "fair"]
     expect(bash, "m -a f\t", "-a", "fair")
+    load(bash, "command e\n  option -a MODE=été|Étage")
+    assert bash.line_after("e -a \t") == "e -a "
     bash.enter("bind 'set completion-ignore-case off'")
     expect(bash, "t --in case/dow\t", "--in", "case/dow")
 

@@ -17,7 +17,8 @@ _helpgen_with_casing__TOOL() {
   shopt -u nocaseglob nocasematch
 }
 
-# Whether ignoring case could change what readline finds that the offers have in common.
+# Whether ignoring case could change what readline finds that the offers have in common. Other
+# than for paths, it takes a capital or a character outside ASCII.
 # Reads: offers, offered
 # Changes: settings
 _helpgen_case_matters__TOOL() {

@@ -17,7 +17,7 @@ _helpgen_ends__TOOL() {
       [[ $offer == "$start"* ]] && ends+=("${offer:${#start}}")
     done
   else
-    ends=("${offers[@]}")
+    ends=("${offers[@]}") # This is much quicker in a huge folder.
   fi
   _helpgen_escape__TOOL "$quote"
 

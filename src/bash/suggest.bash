@@ -2,7 +2,7 @@
 
 # Decides what may be typed as the unfinished word $1. The words after the tool's name follow it.
 # Sets: fit, whose keys are
-#   value          a kind of value and then any choices, as which commands and options are listed too
+#   value          a kind of value, and then any choices. Commands and options count as choices.
 #   lead           the --name= that comes before the value, if any
 #   may_be_dashed  whether a word that looks like an option will do
 _helpgen_suggest__TOOL() {
