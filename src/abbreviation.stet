@@ -49,13 +49,13 @@ fn size_apart(name: Str, other: Option) -> Int {
   shared + 1
 }
 
-// Returns how much of the name its rival also begins with.
+// Returns how much of the name its rival also begins with. Both are long names.
 fn shared_size(name: Str, rival: Str) -> Int {
   claim result >= 0
   claim result >= name.size or result >= rival.size or name[result] != rival[result]
 
   most = min(name.size, rival.size)
-  for at in 0..most {
+  for at in "--".size..most {
     if name[at] != rival[at] { return at }
   }
 
